@@ -1,0 +1,53 @@
+// One body in the chain. It keeps its own account of every unit of food that it has handled.
+import ./order { Kind }
+
+// A member is starving once it has gone this many more beats without food than with it.
+pub const patience = 30
+
+// A feeder that holds this much lets prey go by.
+pub const appetite = 40
+
+// How many beats a feeder takes to reel in a catch.
+pub const reel_beats = 10
+
+pub data Member {
+  kind: Kind,
+  store: Int = 0,
+  caught: Int = 0,
+  eaten: Int = 0,
+  spent_on_bud: Int = 0,
+  // Net totals for the stem on each side. They're negative if more food went toward the head.
+  taken_from_ahead: Int = 0,
+  passed_behind: Int = 0,
+  hunger: Int = 0,
+  reeling: Int = 0,
+}
+
+// Whether the member's store is just what came in less what went out.
+pub fn Member.is_balanced(self) -> Bool {
+  @store >= 0
+    and @eaten >= 0
+    and @spent_on_bud >= 0
+    and @store == @caught + @taken_from_ahead - @passed_behind - @eaten - @spent_on_bud
+}
+
+pub fn Member.is_hungry(self) -> Bool { @hunger > 0 }
+
+pub fn Member.is_starving(self) -> Bool { @hunger >= patience }
+
+pub fn Member.can_catch(self) -> Bool { @kind == :feeder and @reeling == 0 and @store < appetite }
+
+// The member after a beat, in which it eats if a meal is due and goes hungry if it has nothing.
+pub fn Member.after_beat(self, beat: Int) -> Member {
+  claim if @store > 0 and @hunger >= 0 { result.hunger <= @hunger }
+
+  has_food = @store > 0
+  meal = if has_food and beat % @kind.beats_per_meal == 0 { 1 } else { 0 }
+  Member {
+    ..self,
+    store: @store - meal,
+    eaten: @eaten + meal,
+    hunger: if has_food { max(@hunger - 1, 0) } else { min(@hunger + 1, patience) },
+    reeling: max(@reeling - 1, 0),
+  }
+}

@@ -1,0 +1,40 @@
+// How food moves along the shared stem.
+import ./member { Member }
+
+// The fuller of two neighbors gives the other about a third of the difference between them. With a
+// third, a member can serve both sides in one beat from what it already holds.
+fn share(ahead: Int, behind: Int) -> Int {
+  if ahead >= behind { (ahead - behind + 1) / 3 } else { -((behind - ahead + 1) / 3) }
+}
+
+// What will cross the stem just ahead of `place` in the next beat. It's negative if the food is
+// going toward the head. Nothing crosses either end of the chain.
+pub fn crossing(members: [Member], place: Int) -> Int {
+  if 0 < place < members.size { share(members[place - 1].store, members[place].store) } else { 0 }
+}
+
+// Nobody hands on more than they held when the beat began, so no unit can skip over a member.
+pub proof fn food_moves_one_place_a_beat(members: [Member], place: Size) {
+  require place < members.size and every member in members { member.store >= 0 }
+  claim max(-crossing(members, place), 0) + max(crossing(members, place + 1), 0)
+    <= members[place].store
+}
+
+// Food never goes from an emptier member to a fuller one.
+pub proof fn food_goes_to_the_emptier(members: [Member], place: Size) {
+  require 0 < place < members.size
+  claim (crossing(members, place) > 0) == (members[place - 1].store >= members[place].store + 2)
+  claim (crossing(members, place) < 0) == (members[place].store >= members[place - 1].store + 2)
+}
+
+// The member at `place`, once it has traded with its two neighbors.
+pub fn after_passing(members: [Member], place: Size) -> Member {
+  member = members[place]
+  (taken, passed) = (crossing(members, place), crossing(members, place + 1))
+  Member {
+    ..member,
+    store: member.store + taken - passed,
+    taken_from_ahead: member.taken_from_ahead + taken,
+    passed_behind: member.passed_behind + passed,
+  }
+}
