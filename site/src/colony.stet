@@ -5,9 +5,15 @@ import ./stem
 
 pub const bud_cost = 5
 
-// `members` runs from the head to the growing end.
-pub type Colony { pub readonly order: Order, pub readonly members: List<Member> }
+pub type Colony {
+  pub readonly order: Order,
+  // From the head to the growing end. A broken piece stays in the list, for the record.
+  pub readonly members: List<Member>,
+  // The place of the first member that was lost, once the stem has broken.
+  pub readonly break_at: Size? = none,
+}
   claim @members.size >= founders.size
+  claim if @break_at is some(place) { place < @members.size }
   // The members stand in the written order.
   claim every place, member in @members { member.kind == kind_at(@order, place) }
   // No member makes, destroys or owes food.
@@ -25,9 +31,13 @@ pub fn Colony.new(order: Order) -> Colony {
 // Each member is a meter long.
 pub fn Colony.meters(self) -> Size { @members.size }
 
+pub fn Colony.is_broken(self) -> Bool { @break_at is not none }
+
+pub fn Colony.is_lost(self, place: Int) -> Bool { @break_at is some(first) and place >= first }
+
 // Gives prey that's worth `units` to the member at `place`.
 pub fn Colony.feed(edit self, place: Size, units: Size) {
-  require place < @members.size and @members[place].can_catch()
+  require not @is_broken() and place < @members.size and @members[place].can_catch()
 
   edit feeder = @members[place]
   feeder.store += units
@@ -37,6 +47,7 @@ pub fn Colony.feed(edit self, place: Size, units: Size) {
 
 // Every pair of neighbors shares at the same moment.
 pub fn Colony.pass_food(edit self) {
+  require not @is_broken()
   claim @members.size == old @members.size
   claim every place, before in old @members {
     @members[place].store
@@ -47,11 +58,14 @@ pub fn Colony.pass_food(edit self) {
 }
 
 pub fn Colony.eat(edit self, beat: Int) {
+  require not @is_broken()
+
   @members = @members.map(member => member.after_beat(beat))
 }
 
 // Adds the next member of the order if the last member can pay for it, and says whether it could.
 pub fn Colony.bud(edit self) -> Bool {
+  require not @is_broken()
   spec end = old @members.size - 1
   claim result == (old @members[end].store >= bud_cost)
   claim if not result { identical(self, old self) }
@@ -69,4 +83,12 @@ pub fn Colony.bud(edit self) -> Bool {
   @members[last].spent_on_bud += bud_cost
   @members.push(Member { kind: kind_at(@order, @members.size) })
   true
+}
+
+// Breaks the stem if a stretch of it is starving.
+pub fn Colony.strain(edit self) {
+  require not @is_broken()
+  claim @members == old @members and @order == old @order
+
+  @break_at = stem.find_break(@members)
 }

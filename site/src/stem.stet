@@ -1,4 +1,4 @@
-// How food moves along the shared stem.
+// How food moves along the shared stem, and where the stem gives way.
 import ./member { Member }
 
 // The fuller of two neighbors gives the other about a third of the difference between them. With a
@@ -37,4 +37,30 @@ pub fn after_passing(members: [Member], place: Size) -> Member {
     taken_from_ahead: member.taken_from_ahead + taken,
     passed_behind: member.passed_behind + passed,
   }
+}
+
+// The stem breaks when three members in a row are starving. It parts ahead of the whole hungry
+// stretch that they're in, and this returns the place of the first member to be lost.
+pub fn find_break(members: [Member]) -> Size? {
+  claim (result is none) == every place in 2..members.size {
+    not (members[place - 2].is_starving()
+      and members[place - 1].is_starving()
+      and members[place].is_starving())
+  }
+
+  claim if result is some(first) {
+    first < members.size
+      and members[first].is_hungry()
+      and (first == 0 or not members[first - 1].is_hungry())
+  }
+
+  var stretch_start: Size = 0
+  for place, member in members {
+    if not member.is_hungry() { stretch_start = place + 1 }
+    if place >= 2 and members[place - 2..=place].all(it => it.is_starving()) {
+      return stretch_start
+    }
+  }
+
+  none
 }
