@@ -9,7 +9,7 @@ pub table Layer | label: Str {
 // `current` is in centimeters a beat, and `prey_units` is the food in one animal.
 pub table Sea | label: Str        | prey: Str     | prey_units: Size | current: Int | description: Str {
   monterey    | "Monterey Canyon" | "krill"       | 24               | 20           | "A gentle current, with krill in every layer."
-  gulf        | "Gulf Stream"     | "copepods"    | 19               | 70           | "A racing current, with small copepods near the top."
+  gulf        | "Gulf Stream"     | "copepods"    | 18               | 70           | "A racing current, with small copepods near the top."
   ningaloo    | "Ningaloo Deep"   | "lanternfish" | 44               | 10           | "Almost still water, with fat lanternfish far down."
 }
 

@@ -2,7 +2,7 @@
 import random
 import ./sea { Layer, Sea, richness, swarm_at }
 
-// How much water is followed, in meters ahead of the colony's head and in all.
+// How much water is followed, in meters ahead of the head and in all. No order reaches 100 m.
 pub const meters_ahead = 8
 const meters_followed = 200
 

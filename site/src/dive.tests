@@ -1,0 +1,36 @@
+import ./helpers { finished_dive }
+import ./ledger { Ledger }
+import ./order { founders }
+
+test "every dive ends, and its food is just the prey that it caught" (sea: Sea, order: Order) {
+  set_time_limit(120s)
+  var dive = Dive(sea, order)
+  for _ in 0..2000 { dive.step() }
+  expect dive.is_over()
+  ledger = Ledger(dive.colony)
+  expect ledger.caught == sea.prey_units * Layer.all.sum(layer => dive.haul(layer).caught)
+  expect ledger.buds == 5 * (dive.colony.meters() - founders.size)
+}
+
+test "the same order always has the same fate" {
+  expect finished_dive(:monterey, "SFO").colony == finished_dive(:monterey, "SFO").colony
+}
+
+fn meters(sea: Sea, letters: Str) -> Int { finished_dive(sea, letters).colony.meters() }
+
+test "the same members do better in a better order" {
+  expect meters(:monterey, "SSOFFF") > meters(:monterey, "OFSFSF") + 20
+}
+
+test "each sea favors its own order" {
+  expect meters(:monterey, "SSOFFF") > max(meters(:monterey, "OFFFO"), meters(:monterey, "SSFFSS"))
+  expect meters(:gulf, "OFFFO") > max(meters(:gulf, "SSOFFF"), meters(:gulf, "SSFFSS"))
+  expect meters(:ningaloo, "SSFFSS") > max(meters(:ningaloo, "SSOFFF"), meters(:ningaloo, "OFFFO"))
+}
+
+test "prey in a layer that no tentacle reaches all drifts past" {
+  // With no floats behind the head, no feeder is next to one.
+  dive = finished_dive(:monterey, "SF")
+  expect dive.haul(:upper).caught == 0 and dive.haul(:upper).missed > 100
+  expect dive.haul(:deep).caught > dive.haul(:deep).missed
+}
