@@ -1,0 +1,120 @@
+// Draws a whole colony: its stem, its members and their tentacles, and the food on the move.
+import browser
+import ../member { Member, appetite, patience, reel_beats }
+import ../stem
+import ./camera { Camera }
+import ./paint {
+  Color, Pen, Point, color_of, dot, food_gold, fraction, glow, hunger_red, mist, mix,
+}
+import ./scene { Scene }
+import ./zooids { draw_zooid }
+
+// A member, with where and how it's drawn in this frame.
+type Figure { member: Member, at: Point, size: F64, tip_y: F64, phase: F64, opacity: F64 }
+
+pub fn draw_chain(pen: Pen, camera: Camera, scene: Scene, members: [Member], beat_fraction: F64) {
+  figures = List.filled_by(members.size, place => figure_of(camera, scene, members[place], place))
+  pen.save()
+  pen.global_composite_operation = :lighter
+  for place, figure in figures {
+    pen.global_alpha = figure.opacity
+    if place > 0 {
+      draw_stem(pen, figures, place)
+      draw_passing(pen, figures[place - 1], figure, stem.crossing(members, place), scene.seconds)
+    }
+
+    if figure.member.kind == :feeder { draw_tentacle(pen, figure, beat_fraction) }
+    draw_member(pen, figure)
+  }
+
+  pen.restore()
+}
+
+fn figure_of(camera: Camera, scene: Scene, member: Member, place: Size) -> Figure {
+  pose = scene.poses[place]
+  meters = F64(place) - 0.5 + pose.growth
+  size = camera.member_size(meters)
+  x = camera.x(meters)
+  droop = (1.0 - (-pose.sag / 2.5).exp()) * size * 1.3
+  swell = (x / camera.width * 8.0 - scene.seconds * 0.7).sin() * 0.018
+  Figure {
+    member,
+    at: Point { x, y: camera.height * (0.32 + swell) + droop },
+    size: size * pose.growth,
+    tip_y: camera.layer_y(pose.layer),
+    phase: scene.seconds * 6.0 - F64(place) * 0.9,
+    opacity: 1.0,
+  }
+}
+
+// Hunger turns a member from its own color to red.
+fn Figure.tinted(self, color: Color) -> Color {
+  color.toward(hunger_red, min(F64(@member.hunger) * 1.5 / F64(patience), 1.0))
+}
+
+// The stem just ahead of a member. It bends toward the next members on each side, to join smoothly.
+fn draw_stem(pen: Pen, figures: [Figure], place: Int) {
+  figure = figures[place]
+  (from, to) = (figures[place - 1].at, figure.at)
+  rise_out = (to.y - figures[max(place - 2, 0)].at.y) / 6.0
+  rise_in = (figures[min(place + 1, figures.size - 1)].at.y - from.y) / 6.0
+  third = (to.x - from.x) / 3.0
+  pen.begin_path()
+  pen.move_to(from.x, from.y)
+  pen.bezier_curve_to(from.x + third, from.y + rise_out, to.x - third, to.y - rise_in, to.x, to.y)
+  for (width, opacity) in [(0.16, 0.14), (0.03, 0.6)] {
+    pen.line_width = 0.6 + figure.size * width
+    pen.stroke_style = figure.tinted(mist).css(opacity)
+    pen.stroke()
+  }
+}
+
+// One spark for each unit that's crossing between two members, up to three.
+fn draw_passing(pen: Pen, ahead: Figure, behind: Figure, units: Int, seconds: F64) {
+  sparks = min(units.abs(), 3)
+  pen.fill_style = food_gold.css(0.9)
+  for spark in 0..sparks {
+    along = fraction(seconds * 2.5 + F64(spark) / F64(sparks))
+    at = ahead.at.toward(behind.at, if units > 0 { along } else { 1.0 - along })
+    dot(pen, at, 0.8 + behind.size * 0.04)
+  }
+}
+
+// A member's store shows as a bead of gold on the stem. A swimmer with none stops beating.
+fn draw_member(pen: Pen, figure: Figure) {
+  member = figure.member
+  is_stalled = member.kind == :swimmer and member.store == 0 and member.is_hungry()
+  phase = if is_stalled { 0.0 } else { figure.phase }
+  draw_zooid(pen, member.kind, figure.at, figure.size, figure.tinted(color_of(member.kind)), phase)
+  if member.store == 0 { return }
+  fullness = (F64(member.store) / F64(appetite)).sqrt()
+  glow(pen, figure.at, figure.size * (0.2 + fullness * 0.7), food_gold, 0.6)
+  pen.fill_style = food_gold.css(0.8)
+  dot(pen, figure.at, figure.size * fullness * 0.13)
+}
+
+// A catch climbs the tentacle while the feeder reels it in.
+fn draw_tentacle(pen: Pen, feeder: Figure, beat_fraction: F64) {
+  color = feeder.tinted(color_of(:feeder))
+  points = List.filled_by(21, step => feeder.on_tentacle(F64(step) / 20.0))
+  pen.begin_path()
+  for point in points { pen.line_to(point.x, point.y) }
+  pen.line_width = 0.6 + feeder.size * 0.012
+  pen.stroke_style = color.css(0.42)
+  pen.stroke()
+  pen.fill_style = color.css(0.7)
+  for step in 10..points.size by 2 { dot(pen, points[step], 0.6 + feeder.size * 0.022) }
+  glow(pen, points[20], 3.0 + feeder.size * 0.22, color, 0.9)
+  if feeder.member.reeling == 0 { return }
+  catch_at = feeder.on_tentacle((F64(feeder.member.reeling + 1) - beat_fraction) / F64(reel_beats))
+  glow(pen, catch_at, 5.0 + feeder.size * 0.3, food_gold, 0.8)
+  pen.fill_style = food_gold.css(1)
+  dot(pen, catch_at, 1.0 + feeder.size * 0.05)
+}
+
+// The point that's this share of the way down a feeder's tentacle.
+fn Figure.on_tentacle(self, down: F64) -> Point {
+  bow = down * (1.0 - down) * 1.8
+  ripple = (down * 9.0 - @phase * 0.3).sin() * down * 0.12
+  Point { x: @at.x + (bow + ripple) * (@size * 0.8 + 10.0), y: mix(@at.y, @tip_y, down) }
+}

@@ -1,0 +1,68 @@
+// The main canvas, which is painted afresh in every frame.
+import browser
+import ../dive { Dive }
+import ../draw/camera { Camera }
+import ../draw/chain { draw_chain }
+import ../draw/ocean
+import ../draw/paint { Pen }
+import ../draw/scene { Scene }
+import ../game
+import ../member { Member }
+import ../order { founders, kind_at }
+import ../water { Water }
+
+// Before a release, the stage shows how this many members would hang.
+const preview_size = 16
+
+live untouched_water = Water(game.sea)
+
+live preview: List<Member> = match game.order {
+  some(order) => List.filled_by(preview_size, place => Member { kind: kind_at(order, place) })
+  none => founders.map(kind => Member { kind })
+}
+
+pub view Stage() {
+  <section class="stage">
+    <canvas id="sea" role="img" aria-label="The colony" on.mount={await animate(element)}></canvas>
+  </section>
+}
+
+fn animate(canvas: HTMLCanvasElement) {
+  pen = canvas.get_context("2d") else return
+  var scene = Scene {}
+  var last_frame = await Window.next_frame()
+  loop {
+    now = await Window.next_frame()
+    seconds = (now - last_frame) / 1000.0
+    last_frame = now
+    scene.seconds += seconds
+    (width, height) = paint.fit(pen)
+    camera = Camera { width, height, meters_in_view: scene.meters_in_view }
+    ocean.draw_water(pen, camera, game.sea)
+    if game.dive is some(dive) {
+      scene.follow(dive.colony.members, seconds)
+      scene.zoom_toward(F64(max(dive.colony.meters() + 4, preview_size)), seconds)
+      draw_dive(pen, camera, scene, dive)
+    } else {
+      scene.follow(@preview, seconds)
+      scene.zoom_toward(F64(preview_size), seconds)
+      draw_preview(pen, camera, scene)
+    }
+  }
+}
+
+fn draw_preview(pen: Pen, camera: Camera, scene: Scene) {
+  drifted = scene.seconds * F64(game.sea.current) / 40.0
+  ocean.draw_snow(pen, camera, drifted, scene.seconds)
+  ocean.draw_layers(pen, camera)
+  ocean.draw_prey(pen, camera, game.sea, @untouched_water, drifted, scene.seconds)
+  draw_chain(pen, camera, scene, @preview, 0.0)
+}
+
+fn draw_dive(pen: Pen, camera: Camera, scene: Scene, dive: Dive) {
+  drifted = (F64(dive.water.drifted) + F64(dive.speed()) * game.beat_fraction) / 100.0
+  ocean.draw_snow(pen, camera, drifted, scene.seconds)
+  ocean.draw_layers(pen, camera)
+  ocean.draw_prey(pen, camera, dive.sea, dive.water, drifted, scene.seconds)
+  draw_chain(pen, camera, scene, dive.colony.members, game.beat_fraction)
+}
