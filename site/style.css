@@ -13,16 +13,26 @@
   --hunger: rgb(255 84 72);
   --bud: rgb(126 240 176);
 
-  --panel: #06111f;
-  --hairline: 1px solid #16293d;
+  --background: #06111f;
+  --card: #0b1a2c;
+  --popover: #0b1a2c;
+  --muted: #0f2136;
+  --secondary: #0f2136;
+  --accent: #152b44;
+  --border: #1a3049;
+  --hairline: 1px solid var(--border);
 }
 
 .app {
   display: grid;
   grid-template-rows: auto 1fr auto;
+  grid-template-columns: minmax(0, 1fr);
   height: 100dvh;
-  background: var(--panel);
 }
+
+.swimmer { --kind: var(--swimmer) }
+.feeder { --kind: var(--feeder) }
+.float { --kind: var(--float) }
 
 .masthead {
   display: flex;
@@ -38,4 +48,10 @@ h1 {
   font-size: 1.7rem;
   font-style: italic;
   font-weight: 400;
+}
+
+.masthead p {
+  flex: 1;
+  margin: 0;
+  color: var(--muted-foreground);
 }

@@ -1,13 +1,31 @@
 // The Longest Animal: write the order in which a siphonophore buds, and see how long it grows.
 import ./game
+import ./sea { Sea }
+import ./views/dock { Dock }
 import ./views/stage { Stage }
 
 view Page() {
   <main class="app dark">
     <header class="masthead">
       <h1>"The Longest Animal"</h1>
+      <p>"Grow a siphonophore longer than a ship."</p>
+      <SeaPicker/>
     </header>
     <Stage/>
-    <button class="primary" disabled={game.is_diving} on.click={game.release()}>"Release"</button>
+    <Dock/>
   </main>
+}
+
+view SeaPicker() {
+  <div class="segmented" role="group" aria-label="Sea">
+    for sea in Sea.all {
+      <button
+        aria-pressed={sea == game.sea}
+        disabled={game.is_diving}
+        on.click={game.choose_sea(sea)}
+      >
+        {sea.label}
+      </button>
+    }
+  </div>
 }

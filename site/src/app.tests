@@ -1,14 +1,17 @@
-import test_tabs { css, open_tab, wait }
+import test_tabs { css, wait }
+import ./helpers { open_game }
 
 with test_tabs
 
+// The first order breaks at beat 695.
 test "a colony swims until it breaks, and then another can be released" {
-  tab = open_tab("/")
-  tab.set_frame_rate(4)
+  set_time_limit(120s)
+  tab = open_game()
   tab.click("Release")
-  wait(60s)
-  expect tab.is_disabled("Release")
+  tab.click("Fast")
+  wait(5s)
+  expect tab.is_visible("Pause") and not tab.is_visible("Release")
   expect tab.color_at(css("#sea"), 5.0, 5.0).a == 255
-  wait(15s)
+  wait(14s)
   expect tab.is_enabled("Release")
 }

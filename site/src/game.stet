@@ -1,12 +1,16 @@
 // The state of the page: the order that's being written, and the dive that's under way.
+import extra/sortable
 import ./dive { Dive }
-import ./order { Kind, Order }
+import ./order { Kind, Order, longest_order }
 import ./sea { Sea }
 
 const beats_per_second = 10.0
 
+// One place in the order that's being written. Its id lets it be dragged.
+pub data Bead { key id: Int, kind: Kind }
+
 pub var sea = Sea.monterey
-pub var kinds: List<Kind> = [:swimmer, :feeder, :float]
+pub var beads = beads_for([:swimmer, :feeder, :float])
 
 // The latest dive, which is kept once it's over.
 pub var dive: Dive? = none
@@ -14,17 +18,63 @@ pub var dive: Dive? = none
 // How far the clock is toward the next beat, from 0 to 1.
 pub var beat_fraction = 0.0
 
-pub live order = Order.of(@kinds)
+pub var is_paused = false
+pub var is_fast = false
+
+// This is none while there are no beads.
+pub live order = Order.of(@beads.map(bead => bead.kind))
 pub live is_diving = @dive is some(dive) and not dive.is_over()
+pub live can_add = not @is_diving and @beads.size < longest_order
+
+// Whether the sea and the order are still to be tried, or are those of the latest dive.
+pub live is_planning =
+  not (@dive is some(dive) and dive.sea == @sea and @order == dive.colony.order)
+
+fn beads_for(kinds: [Kind]) -> List<Bead> {
+  List.filled_by(kinds.size, id => Bead { id, kind: kinds[id] })
+}
+
+pub fn choose_sea(chosen: Sea) {
+  if not @is_diving { @sea = chosen }
+}
+
+pub fn add(kind: Kind) {
+  if not @can_add { return }
+  highest_id = @beads.map(bead => bead.id).max() else 0
+  @beads.push(Bead { id: highest_id + 1, kind })
+}
+
+pub fn remove(id: Int) {
+  if not @is_diving { @beads.retain(bead => bead.id != id) }
+}
+
+pub fn rearrange(move: sortable.Move<Int>) {
+  if not @is_diving { move.apply(edit @beads, bead => bead.id) }
+}
+
+pub fn clear() {
+  if not @is_diving { @beads.clear() }
+}
 
 pub fn release() {
   written = @order else return
   @dive = Dive(@sea, written)
   @beat_fraction = 0.0
+  @is_paused = false
+}
+
+pub fn call_back() { @dive = none }
+
+pub fn toggle_pause() { @is_paused = not @is_paused }
+
+pub fn toggle_fast() { @is_fast = not @is_fast }
+
+pub fn skip_to_break() {
+  if edit @dive is some(dive) { dive.finish() }
 }
 
 task keep_time {
-  run while @is_diving
+  run while @is_diving and not @is_paused
 
   var last_frame = await Window.next_frame()
   loop {
@@ -33,7 +83,7 @@ task keep_time {
     // A hidden tab gets no frames, so a long gap counts as a short one.
     seconds = min(now - last_frame, 250.0) / 1000.0
     last_frame = now
-    @beat_fraction += seconds * beats_per_second
+    @beat_fraction += seconds * beats_per_second * (if @is_fast { 4.0 } else { 1.0 })
     while @beat_fraction >= 1.0 {
       @beat_fraction -= 1.0
       if edit @dive is some(dive) { dive.step() }

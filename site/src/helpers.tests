@@ -1,3 +1,4 @@
+import test_tabs { BrowserTab, css, open_tab }
 import ./dive { Dive }
 import ./order { Order, read_order }
 import ./sea { Sea }
@@ -8,4 +9,23 @@ pub fn finished_dive(sea: Sea, letters: Str) -> Dive {
   var dive = Dive(sea, order_of(letters))
   dive.finish()
   dive
+}
+
+// Every frame has to be painted, so the tests ask for few of them.
+pub fn open_game(address: Str = "/") -> BrowserTab {
+  tab = open_tab(address)
+  tab.set_frame_rate(4)
+  tab
+}
+
+pub fn write_order(tab: BrowserTab, letters: Str) {
+  tab.click("Clear")
+  for kind in order_of(letters) { tab.click("Add {kind.name}") }
+}
+
+pub fn shown_order(tab: BrowserTab) -> Text { tab.texts(css(".bead .name")).join(" ") }
+
+pub fn dive_to_the_end(tab: BrowserTab) {
+  tab.click("Release")
+  tab.click("Skip to the break")
 }

@@ -23,7 +23,7 @@ pub fn draw_zooid(pen: Pen, kind: Kind, at: Point, size: F64, color: Color, phas
   pen.restore()
 }
 
-table middle_of(kind: Kind) -> F64 {
+pub table middle_of(kind: Kind) -> F64 {
   :swimmer => 0.0
   :feeder  => 0.4
   :float   => -0.55

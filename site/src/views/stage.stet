@@ -35,11 +35,11 @@ fn animate(canvas: HTMLCanvasElement) {
     now = await Window.next_frame()
     seconds = (now - last_frame) / 1000.0
     last_frame = now
-    scene.seconds += seconds
+    if not (game.is_diving and game.is_paused) { scene.seconds += seconds }
     (width, height) = paint.fit(pen)
     camera = Camera { width, height, meters_in_view: scene.meters_in_view }
     ocean.draw_water(pen, camera, game.sea)
-    if game.dive is some(dive) {
+    if not game.is_planning and game.dive is some(dive) {
       scene.follow(dive.colony.members, seconds)
       scene.zoom_toward(F64(max(dive.colony.meters() + 4, preview_size)), seconds)
       draw_dive(pen, camera, scene, dive)

@@ -1,0 +1,88 @@
+.dock {
+  display: grid;
+  gap: 0.6rem;
+  padding: 0.7rem 1.25rem 0.9rem;
+  border-top: var(--hairline);
+  outline: none;
+}
+
+header, footer, .beads {
+  display: flex;
+  flex-wrap: wrap;
+  gap: 0.4rem;
+}
+
+header {
+  align-items: baseline;
+  gap: 0 0.75rem;
+}
+
+h2, p { margin: 0 }
+p { color: var(--muted-foreground) }
+
+.beads {
+  min-height: 4.4rem;
+  margin: 0;
+  padding: 0;
+  list-style: none;
+}
+
+.bead {
+  position: relative;
+  display: grid;
+  place-content: center;
+  justify-items: center;
+  width: 4.9rem;
+  height: 4.4rem;
+  border: 1px solid color-mix(in srgb, var(--kind) 40%, transparent);
+  border-radius: 0.7rem;
+  background: color-mix(in srgb, var(--kind) 7%, var(--background));
+  color: var(--kind);
+  font-size: 0.75rem;
+  transition: opacity 0.2s, box-shadow 0.2s;
+}
+
+.waiting { opacity: 0.6 }
+
+.waiting[aria-current="true"] {
+  opacity: 1;
+  box-shadow: 0 0 0.8rem -0.1rem var(--kind);
+}
+
+.dock :global(.sortable-row) {
+  position: relative;
+  padding: 0;
+  border: 0;
+  border-radius: 0.7rem;
+}
+
+.remove, .dock :global(.sortable-handle) {
+  position: absolute;
+  inset: 0 0 auto auto;
+  display: grid;
+  place-content: center;
+  width: 1.5rem;
+  height: 1.5rem;
+  min-height: 0;
+  color: var(--muted-foreground);
+}
+
+.dock :global(.sortable-handle) {
+  inset: 0 auto auto 0;
+  z-index: 1;
+  min-width: 0;
+  margin: 0;
+}
+
+.remove:hover { color: var(--hunger) }
+
+.add {
+  border-color: color-mix(in srgb, var(--kind) 45%, transparent);
+  color: var(--kind);
+}
+
+.primary {
+  min-width: 9rem;
+  margin-inline-start: auto;
+  font-weight: 600;
+}

@@ -1,0 +1,118 @@
+// The strip under the sea, where the order is written and the dive is controlled.
+import icons { Icon }
+import extra/sortable { Sortable }
+import ../game { Bead }
+import ../order { Kind, founders, longest_order }
+import ./portrait { Portrait }
+
+pub view Dock() {
+  <section class="dock" aria-label="Budding order" tabindex="-1">
+    <header>
+      <h2>"Budding order"</h2>
+      <p>{@hint}</p>
+    </header>
+    if game.is_diving { <BuddingOrder/> } else { <Editor/> }
+    <footer>
+      if game.is_diving { <DiveButtons/> } else { <AddButtons/> }
+      <MainButton/>
+    </footer>
+  </section>
+}
+
+live hint = if game.is_diving {
+  "The lit member buds next."
+} else if game.beads.is_empty() {
+  "Add at least one member."
+} else if game.can_add {
+  "It repeats for as long as the colony grows. Drag to rearrange it."
+} else {
+  "An order holds {longest_order} members at most."
+}
+
+view Editor() {
+  <Sortable
+    class="beads"
+    items={game.beads}
+    id={bead => bead.id}
+    name={bead => name_of(bead)}
+    label="Members"
+    flow={:across}
+    on.move={game.rearrange(value)}
+  >
+    view row(bead) {
+      <div class="bead {bead.kind.name}">
+        <Portrait kind={bead.kind}/>
+        <span class="name">{bead.kind.label}</span>
+        <button
+          class="plain remove"
+          aria-label="Remove {name_of(bead)}"
+          on.click={game.remove(bead.id)}
+        >
+          <Icon name={icons.x}/>
+        </button>
+      </div>
+    }
+  </Sortable>
+}
+
+// For example, "feeder 2" is a feeder that's second in the order.
+fn name_of(bead: Bead) -> Text {
+  turn = game.beads.find(bead) else return bead.kind.name
+  "{bead.kind.name} {turn + 1}"
+}
+
+// The order can't be changed during a dive.
+view BuddingOrder() {
+  colony = game.dive?.colony else return
+  next = (colony.meters() - founders.size) % colony.order.size
+
+  <ol class="beads">
+    for turn, kind in colony.order key turn {
+      <li class="bead waiting {kind.name}" aria-current={turn == next}>
+        <Portrait kind={kind}/>
+        <span class="name">{kind.label}</span>
+      </li>
+    }
+  </ol>
+}
+
+view AddButtons() {
+  for kind in Kind.all {
+    <button
+      class="add {kind.name}"
+      aria-label="Add {kind.name}"
+      disabled={not game.can_add}
+      on.click={game.add(kind)}
+    >
+      <Icon name={icons.plus}/>{kind.label}
+    </button>
+  }
+  <button class="ghost" disabled={game.beads.is_empty()} on.click={game.clear()}>"Clear"</button>
+}
+
+view DiveButtons() {
+  <button aria-pressed={game.is_fast} on.click={game.toggle_fast()}>
+    <Icon name={icons.fast_forward}/>"Fast"
+  </button>
+  <button on.click={game.skip_to_break()}>
+    <Icon name={icons.skip_forward}/>"Skip to the break"
+  </button>
+  <button class="ghost" on.click={game.call_back()}>"Call it back"</button>
+}
+
+// One button does all three jobs, so that it keeps the focus throughout a dive.
+view MainButton() {
+  <button
+    class="primary"
+    disabled={game.order is none}
+    on.click={if game.is_diving { game.toggle_pause() } else { game.release() }}
+  >
+    if not game.is_diving {
+      <Icon name={icons.waves}/>"Release"
+    } else if game.is_paused {
+      <Icon name={icons.play}/>"Resume"
+    } else {
+      <Icon name={icons.pause}/>"Pause"
+    }
+  </button>
+}

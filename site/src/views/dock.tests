@@ -1,0 +1,50 @@
+import test_tabs { css, wait }
+import ../helpers { open_game, shown_order, write_order }
+
+with test_tabs
+
+test "members are added at the end, and removed one at a time" {
+  tab = open_game()
+  tab.click("Add feeder")
+  expect shown_order(tab) == "Swimmer Feeder Float Feeder"
+  tab.click("Remove feeder 2")
+  tab.click("Add swimmer")
+  expect shown_order(tab) == "Swimmer Float Feeder Swimmer"
+}
+
+test "a member can be dragged to another turn" {
+  tab = open_game()
+  tab.drag(css(".bead.float"), css(".bead.swimmer"))
+  wait(1s)
+  expect shown_order(tab) == "Float Swimmer Feeder"
+}
+
+test "an empty order can't be released, and a full one can't be added to" {
+  tab = open_game()
+  write_order(tab, "SFOSFOSFOS")
+  expect tab.is_disabled("Add float") and tab.is_visible("An order holds 10 members at most.")
+  tab.click("Clear")
+  wait(1s)
+  expect tab.is_disabled("Release") and tab.is_visible("Add at least one member.")
+}
+
+test "the order and the sea are fixed until the colony is called back" {
+  tab = open_game()
+  tab.click("Release")
+  expect tab.texts(css(".bead[aria-current=true]")) == ["Swimmer"]
+  expect tab.is_disabled("Gulf Stream")
+  expect not tab.is_visible("Add float") and not tab.is_visible("Remove float 3")
+  tab.click("Call it back")
+  expect tab.is_enabled("Gulf Stream")
+  expect tab.is_visible("Add float") and tab.is_visible("Remove float 3")
+}
+
+test "a pause doesn't carry over to the next dive" {
+  tab = open_game()
+  tab.click("Release")
+  tab.click("Pause")
+  expect tab.is_visible("Resume")
+  tab.click(each("Skip to the break", "Call it back"))
+  tab.click("Release")
+  expect tab.is_visible("Pause")
+}
