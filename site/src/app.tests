@@ -1,17 +1,59 @@
-import test_tabs { css, wait }
-import ./helpers { open_game }
+import test_tabs { BrowserTab, becomes_true, css, wait }
+import ./dive { Dive }
+import ./helpers { dive_to_the_end, open_game, order_of, write_order }
 
 with test_tabs
 
-// The first order breaks at beat 695.
-test "a colony swims until it breaks, and then another can be released" {
+fn headline(tab: BrowserTab) -> Text { tab.texts(css(".headline")).join("") }
+
+test "a colony grows, stalls, starves and breaks, and then another can be released" {
   set_time_limit(120s)
   tab = open_game()
   tab.click("Release")
-  tab.click("Fast")
-  wait(5s)
-  expect tab.is_visible("Pause") and not tab.is_visible("Release")
-  expect tab.color_at(css("#sea"), 5.0, 5.0).a == 255
-  wait(14s)
-  expect tab.is_enabled("Release")
+  expect headline(tab) == "4 m" and tab.is_visible("To outgrow: a giant squid, 13 m")
+  expect tab.texts(css(".readings dd")) == ["20 cm a beat", "100%"]
+  for commentary in [
+    "The colony is growing.",
+    "The growing end can’t afford a bud. Time hurries on…",
+    "A stretch of the stem is starving!",
+    "The stem has broken.",
+  ] {
+    expect becomes_true(60s, () => tab.is_visible(commentary))
+  }
+
+  expect headline(tab) == "32 m" and tab.is_enabled("Release")
+  expect tab.is_visible("To outgrow: Cousteau’s ship Calypso, 42 m")
+
+  // It breaks at beat 695, which is 205 beats from the end of the swarm's 450-beat decline.
+  expect tab.texts(css(".readings dd"))[1] == "45%"
+}
+
+fn length_after(beats: Int) -> Text {
+  var dive = Dive(:monterey, order_of("SFO"))
+  for _ in 0..beats { dive.step() }
+  "{dive.colony.meters()} m"
+}
+
+test "the clock gives ten beats a second, or forty when it's fast, and none while it's paused" {
+  tab = open_game()
+  tab.click("Release")
+  beats_a_second = each(10, 40)
+  if beats_a_second == 40 { tab.click("Fast") }
+  wait(3s)
+  tab.click("Pause")
+  wait(3s)
+  expect headline(tab) == length_after(3 * beats_a_second)
+}
+
+test "changing the order or the sea after a dive goes back to planning" {
+  tab = open_game()
+  dive_to_the_end(tab)
+  expect headline(tab) == "32 m"
+  write_order(tab, "SSFFSS")
+  expect headline(tab) == "Monterey Canyon"
+  dive_to_the_end(tab)
+  tab.click("Ningaloo Deep")
+  expect headline(tab) == "Ningaloo Deep"
+  dive_to_the_end(tab)
+  expect headline(tab) == "93 m" and tab.is_visible("Longer than every ship here")
 }

@@ -8,6 +8,11 @@ import ./water { Speed, Water }
 // The least time between two buds.
 pub const beats_per_bud = 5
 
+// Growth counts as stalled after this many beats with no bud.
+const stall_beats = 50
+
+pub type Condition = growing | stalled | starving | broken
+
 // How many of one layer's prey were caught, and how many drifted past the tail.
 pub data Haul { caught: Int = 0, missed: Int = 0 }
 
@@ -25,6 +30,12 @@ pub fn Dive.new(sea: Sea, order: Order) -> Dive {
 }
 
 pub fn Dive.is_over(self) -> Bool { @colony.is_broken() }
+
+pub fn Dive.condition(self) -> Condition {
+  if @is_over() { return :broken }
+  if @colony.members.any(member => member.is_starving()) { return :starving }
+  if @beat - @last_bud_beat >= stall_beats { :stalled } else { :growing }
+}
 
 pub fn Dive.speed(self) -> Speed { body.speed(@colony.members, @sea) }
 

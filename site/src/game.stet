@@ -1,6 +1,6 @@
 // The state of the page: the order that's being written, and the dive that's under way.
 import extra/sortable
-import ./dive { Dive }
+import ./dive { Condition, Dive }
 import ./order { Kind, Order, longest_order }
 import ./sea { Sea }
 
@@ -29,6 +29,9 @@ pub live can_add = not @is_diving and @beads.size < longest_order
 // Whether the sea and the order are still to be tried, or are those of the latest dive.
 pub live is_planning =
   not (@dive is some(dive) and dive.sea == @sea and @order == dive.colony.order)
+
+// A stalled colony is dull to watch, so the clock hurries by itself.
+live pace = if @is_fast or @dive?.condition() == Condition.stalled { 4.0 } else { 1.0 }
 
 fn beads_for(kinds: [Kind]) -> List<Bead> {
   List.filled_by(kinds.size, id => Bead { id, kind: kinds[id] })
@@ -83,7 +86,7 @@ task keep_time {
     // A hidden tab gets no frames, so a long gap counts as a short one.
     seconds = min(now - last_frame, 250.0) / 1000.0
     last_frame = now
-    @beat_fraction += seconds * beats_per_second * (if @is_fast { 4.0 } else { 1.0 })
+    @beat_fraction += seconds * beats_per_second * @pace
     while @beat_fraction >= 1.0 {
       @beat_fraction -= 1.0
       if edit @dive is some(dive) { dive.step() }

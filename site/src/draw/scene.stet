@@ -1,12 +1,21 @@
 // What the picture remembers between frames, so that it glides after the rules' sudden changes.
 import ../body
+import ../landmarks { Landmark }
 import ../member { Member }
 import ./paint { mix }
+
+// In meters. It has room for the founders and the longest order.
+const closest_view = 16.0
 
 // `growth` goes from 0 to 1 as a bud swells, and `layer` is where its tentacle has got to.
 pub data Pose { sag: F64, layer: F64 = -1.0, growth: F64 = 0.0 }
 
-pub data Scene { seconds: F64 = 0.0, meters_in_view: F64 = 16.0, poses: List<Pose> = [] }
+pub data Scene {
+  seconds: F64 = 0.0,
+  meters_in_view: F64 = closest_view,
+  poses: List<Pose> = [],
+  landmark_opacities: List<F64> = Landmark.all.map(_ => 0.0),
+}
 
 // The share of the way to a target that's covered in this time.
 fn easing(seconds: F64, rate: F64) -> F64 { 1.0 - (-seconds * rate).exp() }
@@ -23,6 +32,13 @@ pub fn Scene.follow(edit self, members: [Member], seconds: F64) {
   }
 }
 
-pub fn Scene.zoom_toward(edit self, meters: F64, seconds: F64) {
-  @meters_in_view = mix(@meters_in_view, meters, easing(seconds, 2.0))
+// Pulls back or closes in to fit a colony of this length, and the landmark that's behind it.
+pub fn Scene.frame(edit self, meters: Int, landmark: Landmark?, seconds: F64) {
+  share = easing(seconds, 2.0)
+  longest = max(meters, landmark?.meters else 0)
+  @meters_in_view = mix(@meters_in_view, max(F64(longest) * 1.1, closest_view), share)
+  for index, other in Landmark.all {
+    edit opacity = @landmark_opacities[index]
+    opacity = mix(opacity, if landmark == other { 1.0 } else { 0.0 }, share)
+  }
 }

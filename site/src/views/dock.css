@@ -72,6 +72,7 @@ p { color: var(--muted-foreground) }
   z-index: 1;
   min-width: 0;
   margin: 0;
+  padding: 0.25rem;
 }
 
 .remove:hover { color: var(--hunger) }

@@ -16,7 +16,7 @@ pub view Portrait(kind: Kind) {
 
 fn draw(canvas: HTMLCanvasElement, kind: Kind) {
   pen = canvas.get_context("2d") else return
-  size = 64.0
+  size = if kind == :swimmer { 56.0 } else { 72.0 }
   pen.global_composite_operation = :lighter
   draw_zooid(
     pen,

@@ -10,9 +10,13 @@ import ../game
 import ../member { Member }
 import ../order { founders, kind_at }
 import ../water { Water }
+import ../landmarks { Landmark, next_to_outgrow }
+import ../draw/measures
+import ./gauges { Gauges }
 
-// Before a release, the stage shows how this many members would hang.
-const preview_size = 16
+// Before a release, the stage shows how this many members would hang. They run well past its edge,
+// since a float that's out of sight still holds up the stem.
+const preview_size = 26
 
 live untouched_water = Water(game.sea)
 
@@ -24,6 +28,7 @@ live preview: List<Member> = match game.order {
 pub view Stage() {
   <section class="stage">
     <canvas id="sea" role="img" aria-label="The colony" on.mount={await animate(element)}></canvas>
+    <Gauges/>
   </section>
 }
 
@@ -41,11 +46,11 @@ fn animate(canvas: HTMLCanvasElement) {
     ocean.draw_water(pen, camera, game.sea)
     if not game.is_planning and game.dive is some(dive) {
       scene.follow(dive.colony.members, seconds)
-      scene.zoom_toward(F64(max(dive.colony.meters() + 4, preview_size)), seconds)
+      scene.frame(dive.colony.meters(), next_to_outgrow(dive.colony.meters()), seconds)
       draw_dive(pen, camera, scene, dive)
     } else {
       scene.follow(@preview, seconds)
-      scene.zoom_toward(F64(preview_size), seconds)
+      scene.frame(founders.size, none, seconds)
       draw_preview(pen, camera, scene)
     }
   }
@@ -57,11 +62,18 @@ fn draw_preview(pen: Pen, camera: Camera, scene: Scene) {
   ocean.draw_layers(pen, camera)
   ocean.draw_prey(pen, camera, game.sea, @untouched_water, drifted, scene.seconds)
   draw_chain(pen, camera, scene, @preview, 0.0)
+  measures.draw_bracket(pen, camera, "Founders", 0, founders.size)
+  measures.draw_bracket(pen, camera, "Your order", founders.size, founders.size + game.beads.size)
 }
 
 fn draw_dive(pen: Pen, camera: Camera, scene: Scene, dive: Dive) {
   drifted = (F64(dive.water.drifted) + F64(dive.speed()) * game.beat_fraction) / 100.0
   ocean.draw_snow(pen, camera, drifted, scene.seconds)
+  for index, landmark in Landmark.all {
+    measures.draw_landmark(pen, camera, landmark, scene.landmark_opacities[index])
+  }
+
+  measures.draw_ruler(pen, camera)
   ocean.draw_layers(pen, camera)
   ocean.draw_prey(pen, camera, dive.sea, dive.water, drifted, scene.seconds)
   draw_chain(pen, camera, scene, dive.colony.members, game.beat_fraction)

@@ -1,0 +1,16 @@
+// The long things that a colony is measured against, from shortest to longest.
+
+pub table Landmark | title: Str                 | meters: Int {
+  squid            | "a giant squid"            | 13
+  whale            | "a blue whale"             | 30
+  calypso          | "Cousteau’s ship Calypso"  | 42
+  challenger       | "HMS Challenger"           | 69
+  falkor           | "the research ship Falkor" | 83
+}
+
+// The longest landmark that a colony of this length is longer than.
+pub fn outgrown(meters: Int) -> Landmark? { Landmark.all.last_where(it => it.meters < meters) }
+
+pub fn next_to_outgrow(meters: Int) -> Landmark? {
+  Landmark.all.first_where(it => it.meters >= meters)
+}

@@ -1,0 +1,39 @@
+.gauges {
+  position: absolute;
+  inset: 0.8rem 1.25rem auto;
+  display: flex;
+  justify-content: space-between;
+  gap: 1rem;
+  color: #b4cde3;
+  pointer-events: none;
+}
+
+p, dl, dd { margin: 0 }
+
+.headline {
+  color: white;
+  font: 2.1rem / 1.1 var(--font-heading);
+  font-variant-numeric: lining-nums tabular-nums;
+}
+
+.readings { text-align: end }
+
+dl {
+  display: flex;
+  justify-content: end;
+  gap: 1.25rem;
+}
+
+dt {
+  color: inherit;
+  font-size: 0.75rem;
+}
+
+dd {
+  color: white;
+  font-variant-numeric: tabular-nums;
+  white-space: nowrap;
+}
+
+.stalled { color: var(--food) }
+.starving, .broken { color: #ff9088 }

@@ -1,0 +1,46 @@
+// The figures and the running commentary that float over the sea.
+import ../dive { Condition, Dive }
+import ../game
+import ../landmarks { next_to_outgrow }
+import ../sea { swarm_at }
+
+pub view Gauges() {
+  <div class="gauges">
+    if not game.is_planning and game.dive is some(dive) {
+      <DiveGauges dive={dive}/>
+    } else {
+      <div>
+        <p class="headline">{game.sea.label}</p>
+        <p>"{game.sea.description} Each is worth {game.sea.prey_units} units of food."</p>
+      </div>
+    }
+  </div>
+}
+
+view DiveGauges(dive: Dive) {
+  meters = dive.colony.meters()
+
+  <div>
+    <p class="headline">"{meters} m"</p>
+    <p class="goal">
+      match next_to_outgrow(meters) {
+        some(landmark) => "To outgrow: {landmark.title}, {landmark.meters} m"
+        none => "Longer than every ship here"
+      }
+    </p>
+  </div>
+  <div class="readings">
+    <dl>
+      <div><dt>"Speed"</dt><dd>"{dive.speed()} cm a beat"</dd></div>
+      <div><dt>"Swarm"</dt><dd>"{swarm_at(dive.beat)}%"</dd></div>
+    </dl>
+    <p class="condition {dive.condition().name}">{commentary(dive.condition())}</p>
+  </div>
+}
+
+table commentary(condition: Condition) -> Str {
+  :growing  => "The colony is growing."
+  :stalled  => "The growing end can’t afford a bud. Time hurries on…"
+  :starving => "A stretch of the stem is starving!"
+  :broken   => "The stem has broken."
+}
