@@ -26,9 +26,14 @@ pub live order = Order.of(@beads.map(bead => bead.kind))
 pub live is_diving = @dive is some(dive) and not dive.is_over()
 pub live can_add = not @is_diving and @beads.size < longest_order
 
-// Whether the sea and the order are still to be tried, or are those of the latest dive.
-pub live is_planning =
-  not (@dive is some(dive) and dive.sea == @sea and @order == dive.colony.order)
+// The latest dive stays on the stage until the player changes the sea or the order.
+pub live shown_dive: Dive? = if @dive is some(dive)
+    and dive.sea == @sea
+    and @order == dive.colony.order {
+  dive
+} else {
+  none
+}
 
 // A stalled colony is dull to watch, so the clock hurries by itself.
 live pace = if @is_fast or @dive?.condition() == Condition.stalled { 4.0 } else { 1.0 }

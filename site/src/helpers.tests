@@ -1,5 +1,6 @@
-import test_tabs { BrowserTab, css, open_tab }
+import test_tabs { BrowserTab, TestColor, css, open_tab }
 import ./dive { Dive }
+import ./draw/paint { Color }
 import ./order { Order, read_order }
 import ./sea { Sea }
 
@@ -28,4 +29,9 @@ pub fn shown_order(tab: BrowserTab) -> Text { tab.texts(css(".bead .name")).join
 pub fn dive_to_the_end(tab: BrowserTab) {
   tab.click("Release")
   tab.click("Skip to the break")
+}
+
+pub fn is_near(pixel: TestColor, color: Color) -> Bool {
+  gaps = [F64(pixel.r) - color.red, F64(pixel.g) - color.green, F64(pixel.b) - color.blue]
+  gaps.all(gap => gap.abs() < 6.0)
 }

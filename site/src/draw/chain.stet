@@ -12,18 +12,31 @@ import ./zooids { draw_zooid }
 // A member, with where and how it's drawn in this frame.
 type Figure { member: Member, at: Point, size: F64, tip_y: F64, phase: F64, opacity: F64 }
 
-pub fn draw_chain(pen: Pen, camera: Camera, scene: Scene, members: [Member], beat_fraction: F64) {
-  figures = List.filled_by(members.size, place => figure_of(camera, scene, members[place], place))
+pub fn draw_chain(
+  pen: Pen,
+  camera: Camera,
+  scene: Scene,
+  members: [Member],
+  break_at: Size?,
+  beat_fraction: F64,
+) {
+  var figures =
+    List.filled_by(members.size, place => figure_of(camera, scene, members[place], place))
+  if break_at is some(first_lost) {
+    set_adrift(edit figures[first_lost..], camera, scene.parting())
+  }
+
   pen.save()
   pen.global_composite_operation = :lighter
   for place, figure in figures {
     pen.global_alpha = figure.opacity
-    if place > 0 {
+    if place > 0 and break_at != place {
       draw_stem(pen, figures, place)
       draw_passing(pen, figures[place - 1], figure, stem.crossing(members, place), scene.seconds)
     }
 
-    if figure.member.kind == :feeder { draw_tentacle(pen, figure, beat_fraction) }
+    if figure.member.kind == :feeder { draw_tentacle(pen, figure) }
+    if figure.member.reeling > 0 and break_at is none { draw_catch(pen, figure, beat_fraction) }
     draw_member(pen, figure)
   }
 
@@ -35,15 +48,30 @@ fn figure_of(camera: Camera, scene: Scene, member: Member, place: Size) -> Figur
   meters = F64(place) - 0.5 + pose.growth
   size = camera.member_size(meters)
   x = camera.x(meters)
-  droop = (1.0 - (-pose.sag / 2.5).exp()) * size * 1.3
+  droop = (1.0 - (-pose.sag / 2.5).exp()) * size * mix(1.3, 0.7, scene.aftermath())
   swell = (x / camera.width * 8.0 - scene.seconds * 0.7).sin() * 0.018
   Figure {
     member,
-    at: Point { x, y: camera.height * (0.32 + swell) + droop },
+    at: Point { x, y: camera.height * (mix(0.32, 0.25, scene.aftermath()) + swell) + droop },
     size: size * pose.growth,
-    tip_y: camera.layer_y(pose.layer),
+    tip_y: mix(
+      camera.layer_y(pose.layer),
+      camera.height * (0.37 + pose.layer * 0.025),
+      scene.aftermath(),
+    ),
     phase: scene.seconds * 6.0 - F64(place) * 0.9,
     opacity: 1.0,
+  }
+}
+
+// A broken piece falls behind, sinks and dims.
+fn set_adrift(edit piece: [Figure], camera: Camera, parting: F64) {
+  for index in 0..piece.size {
+    sink = 0.03 + 0.04 * F64(index) / F64(piece.size)
+    edit figure = piece[index]
+    figure.at.x += camera.width * 0.03 * parting
+    figure.at.y += camera.height * sink * parting
+    figure.opacity = mix(1.0, 0.55, parting)
   }
 }
 
@@ -93,8 +121,7 @@ fn draw_member(pen: Pen, figure: Figure) {
   dot(pen, figure.at, figure.size * fullness * 0.13)
 }
 
-// A catch climbs the tentacle while the feeder reels it in.
-fn draw_tentacle(pen: Pen, feeder: Figure, beat_fraction: F64) {
+fn draw_tentacle(pen: Pen, feeder: Figure) {
   color = feeder.tinted(color_of(:feeder))
   points = List.filled_by(21, step => feeder.on_tentacle(F64(step) / 20.0))
   pen.begin_path()
@@ -105,7 +132,10 @@ fn draw_tentacle(pen: Pen, feeder: Figure, beat_fraction: F64) {
   pen.fill_style = color.css(0.7)
   for step in 10..points.size by 2 { dot(pen, points[step], 0.6 + feeder.size * 0.022) }
   glow(pen, points[20], 3.0 + feeder.size * 0.22, color, 0.9)
-  if feeder.member.reeling == 0 { return }
+}
+
+// A catch climbs the tentacle while the feeder reels it in.
+fn draw_catch(pen: Pen, feeder: Figure, beat_fraction: F64) {
   catch_at = feeder.on_tentacle((F64(feeder.member.reeling + 1) - beat_fraction) / F64(reel_beats))
   glow(pen, catch_at, 5.0 + feeder.size * 0.3, food_gold, 0.8)
   pen.fill_style = food_gold.css(1)

@@ -13,6 +13,7 @@ pub data Pose { sag: F64, layer: F64 = -1.0, growth: F64 = 0.0 }
 pub data Scene {
   seconds: F64 = 0.0,
   meters_in_view: F64 = closest_view,
+  seconds_since_break: F64 = 0.0,
   poses: List<Pose> = [],
   landmark_opacities: List<F64> = Landmark.all.map(_ => 0.0),
 }
@@ -42,3 +43,9 @@ pub fn Scene.frame(edit self, meters: Int, landmark: Landmark?, seconds: F64) {
     opacity = mix(opacity, if landmark == other { 1.0 } else { 0.0 }, share)
   }
 }
+
+// How far a broken piece has drifted off, from 0 to 1.
+pub fn Scene.parting(self) -> F64 { easing(@seconds_since_break, 1.2) }
+
+// How far the sea has given way to the diagram, from 0 to 1. It waits for the break to be seen.
+pub fn Scene.aftermath(self) -> F64 { easing(max(@seconds_since_break - 1.25, 0.0), 3.0) }

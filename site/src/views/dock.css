@@ -72,7 +72,7 @@ p { color: var(--muted-foreground) }
   z-index: 1;
   min-width: 0;
   margin: 0;
-  padding: 0.25rem;
+  padding: 0.375rem;
 }
 
 .remove:hover { color: var(--hunger) }

@@ -6,7 +6,7 @@ import ../sea { swarm_at }
 
 pub view Gauges() {
   <div class="gauges">
-    if not game.is_planning and game.dive is some(dive) {
+    if game.shown_dive is some(dive) {
       <DiveGauges dive={dive}/>
     } else {
       <div>

@@ -11,6 +11,7 @@ import ../member { Member }
 import ../order { founders, kind_at }
 import ../water { Water }
 import ../landmarks { Landmark, next_to_outgrow }
+import ../draw/diagram { draw_diagram }
 import ../draw/measures
 import ./gauges { Gauges }
 
@@ -38,22 +39,31 @@ fn animate(canvas: HTMLCanvasElement) {
   var last_frame = await Window.next_frame()
   loop {
     now = await Window.next_frame()
-    seconds = (now - last_frame) / 1000.0
+    advance(edit scene, (now - last_frame) / 1000.0)
     last_frame = now
-    if not (game.is_diving and game.is_paused) { scene.seconds += seconds }
     (width, height) = paint.fit(pen)
     camera = Camera { width, height, meters_in_view: scene.meters_in_view }
     ocean.draw_water(pen, camera, game.sea)
-    if not game.is_planning and game.dive is some(dive) {
-      scene.follow(dive.colony.members, seconds)
-      scene.frame(dive.colony.meters(), next_to_outgrow(dive.colony.meters()), seconds)
-      draw_dive(pen, camera, scene, dive)
-    } else {
-      scene.follow(@preview, seconds)
-      scene.frame(founders.size, none, seconds)
-      draw_preview(pen, camera, scene)
+    match game.shown_dive {
+      some(dive) => draw_dive(pen, camera, scene, dive)
+      none => draw_preview(pen, camera, scene)
     }
   }
+}
+
+fn advance(edit scene: Scene, seconds: F64) {
+  if not (game.is_diving and game.is_paused) { scene.seconds += seconds }
+  dive = game.shown_dive else {
+    scene.seconds_since_break = 0.0
+    scene.follow(@preview, seconds)
+    scene.frame(founders.size, none, seconds)
+    return
+  }
+
+  meters = dive.colony.meters()
+  scene.seconds_since_break = if dive.is_over() { scene.seconds_since_break + seconds } else { 0.0 }
+  scene.follow(dive.colony.members, seconds)
+  scene.frame(meters, if dive.is_over() { none } else { next_to_outgrow(meters) }, seconds)
 }
 
 fn draw_preview(pen: Pen, camera: Camera, scene: Scene) {
@@ -61,7 +71,7 @@ fn draw_preview(pen: Pen, camera: Camera, scene: Scene) {
   ocean.draw_snow(pen, camera, drifted, scene.seconds)
   ocean.draw_layers(pen, camera)
   ocean.draw_prey(pen, camera, game.sea, @untouched_water, drifted, scene.seconds)
-  draw_chain(pen, camera, scene, @preview, 0.0)
+  draw_chain(pen, camera, scene, @preview, none, 0.0)
   measures.draw_bracket(pen, camera, "Founders", 0, founders.size)
   measures.draw_bracket(pen, camera, "Your order", founders.size, founders.size + game.beads.size)
 }
@@ -73,8 +83,12 @@ fn draw_dive(pen: Pen, camera: Camera, scene: Scene, dive: Dive) {
     measures.draw_landmark(pen, camera, landmark, scene.landmark_opacities[index])
   }
 
-  measures.draw_ruler(pen, camera)
+  pen.global_alpha = 1.0 - scene.aftermath()
   ocean.draw_layers(pen, camera)
   ocean.draw_prey(pen, camera, dive.sea, dive.water, drifted, scene.seconds)
-  draw_chain(pen, camera, scene, dive.colony.members, game.beat_fraction)
+  pen.global_alpha = scene.aftermath()
+  if dive.is_over() { draw_diagram(pen, camera, dive.colony) }
+  pen.global_alpha = 1
+  measures.draw_ruler(pen, camera)
+  draw_chain(pen, camera, scene, dive.colony.members, dive.colony.break_at, game.beat_fraction)
 }

@@ -1,0 +1,66 @@
+import test_tabs { BrowserTab, css, wait }
+import ../draw/paint { Color, color_of, food_gold, mist }
+import ../helpers { dive_to_the_end, finished_dive, is_near, open_game }
+
+with test_tabs
+
+// The head is a twentieth of the way across, and the rest shows a tenth more than the colony.
+fn x_after_break(tab: BrowserTab, meters: F64, length: Int) -> F64 {
+  tab.bounding_box(css("#sea")).width * (0.05 + 0.95 * meters / (1.1 * F64(length)))
+}
+
+// Whether a band of the diagram has this color, at this share of the way up it.
+fn band_has(tab: BrowserTab, row: Int, x: F64, share: F64, color: Color) -> Bool {
+  height = tab.bounding_box(css("#sea")).height
+  room = (height * 0.56 - 34.0) / 3.0
+  y = height * 0.44 + room * F64(row + 1) - (room - 26.0) * share
+  is_near(tab.color_at(css("#sea"), x, y), color)
+}
+
+fn share_of_most(amounts: [Int], place: Int) -> F64 {
+  F64(amounts[place]) / F64(amounts.max() else 1)
+}
+
+test "the diagram shows what each member caught, passed on and used" {
+  set_time_limit(120s)
+  tab = open_game()
+  tab.resize(1400, 1000)
+  dive_to_the_end(tab)
+  wait(5s)
+  members = finished_dive(:monterey, "SFO").colony.members
+  for place, member in members {
+    x = x_after_break(tab, F64(place) + 0.5, members.size)
+    caught = share_of_most(members.map(it => it.caught), place)
+    expect band_has(tab, 0, x, max(caught - 0.03, 0.02), food_gold) == (member.caught > 0)
+    expect not band_has(tab, 0, x, caught + 0.03, food_gold)
+
+    used = members.map(it => it.caught + it.taken_from_ahead - it.passed_behind)
+    eaten = F64(member.eaten) / F64(used.max() else 1)
+    if eaten > 0.06 {
+      expect band_has(tab, 2, x, eaten - 0.03, color_of(member.kind))
+    }
+
+    expect not band_has(tab, 2, x, eaten + 0.03, color_of(member.kind))
+
+    // An arrowhead is tall at the end that the food came from.
+    flow = share_of_most(members.map(it => it.passed_behind.abs()), place)
+    if flow < 0.2 { continue }
+    (way, color) = if member.passed_behind > 0 { (0.35, food_gold) } else { (-0.35, mist) }
+    for (offset, is_filled) in [(-way, true), (way, false)] {
+      beside = x_after_break(tab, F64(place + 1) + offset, members.size)
+      expect band_has(tab, 1, beside, 0.5 + flow * 0.3, color) == is_filled
+    }
+  }
+}
+
+test "the stretch that broke off is shaded red, until the order is changed" {
+  tab = open_game()
+  dive_to_the_end(tab)
+  wait(5s)
+  y = tab.bounding_box(css("#sea")).height * 0.47
+  (kept, lost) = (x_after_break(tab, 27.7, 32), x_after_break(tab, 28.3, 32))
+  expect tab.color_at(css("#sea"), kept, y).r < 20 and tab.color_at(css("#sea"), lost, y).r > 30
+  tab.click("Clear")
+  wait(1s)
+  expect tab.color_at(css("#sea"), lost, y).r < 20
+}
