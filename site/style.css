@@ -17,17 +17,29 @@
   --card: #0b1a2c;
   --popover: #0b1a2c;
   --muted: #0f2136;
+  --muted-foreground: #a2b8cc;
   --secondary: #0f2136;
   --accent: #152b44;
   --border: #1a3049;
   --hairline: 1px solid var(--border);
 }
 
-.app {
-  display: grid;
-  grid-template-rows: auto 1fr auto;
-  grid-template-columns: minmax(0, 1fr);
-  height: 100dvh;
+/* A wide window holds everything at once. In a narrow one, the parts are stacked and it scrolls. */
+@media (width >= 56rem) {
+  .app {
+    display: grid;
+    grid-template:
+      "masthead masthead" auto
+      "stage    notebook" 1fr
+      "dock     notebook" auto / minmax(0, 1fr) 22.5rem;
+    height: 100dvh;
+    min-height: 38rem;
+  }
+
+  .masthead { grid-area: masthead }
+  .stage { grid-area: stage }
+  .dock { grid-area: dock }
+  .notebook { grid-area: notebook }
 }
 
 .swimmer { --kind: var(--swimmer) }

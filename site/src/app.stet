@@ -2,6 +2,7 @@
 import ./game
 import ./sea { Sea }
 import ./views/dock { Dock }
+import ./views/notebook { Notebook }
 import ./views/stage { Stage }
 
 view Page() {
@@ -13,6 +14,7 @@ view Page() {
     </header>
     <Stage/>
     <Dock/>
+    <Notebook/>
   </main>
 }
 

@@ -1,0 +1,68 @@
+// The account of a dive, which fills in as the dive goes on.
+import browser
+import ../dive { Dive }
+import ../draw/paint { bud_green, color_of, food_gold, hunger_red }
+import ../draw/ribbons { Ribbon, draw_ribbons }
+import ../game
+import ../ledger { Ledger }
+import ../sea { Layer }
+
+pub view Report() {
+  if game.dive is some(dive) {
+    <FoodFlow ledger={Ledger(dive.colony)}/>
+    <Hauls dive={dive}/>
+  } else {
+    <p class="muted">"Release a colony, and every unit of food that it catches is tracked here."</p>
+  }
+}
+
+view FoodFlow(ledger: Ledger) {
+  live fates = [
+    Ribbon { label: "Eaten by swimmers", units: ledger.swimmers, color: color_of(:swimmer) },
+    Ribbon { label: "Eaten by feeders", units: ledger.feeders, color: color_of(:feeder) },
+    Ribbon { label: "Eaten by floats", units: ledger.floats, color: color_of(:float) },
+    Ribbon { label: "Spent on buds", units: ledger.buds, color: bud_green },
+    Ribbon { label: "Still stored", units: ledger.stored, color: food_gold },
+    Ribbon { label: "Lost in the break", units: ledger.lost, color: hunger_red },
+  ]
+
+  task draw {
+    restart on @fates
+
+    await next_draw()
+    pen = document.element("canvas#ribbons").get_context("2d") else return
+    loop {
+      draw_ribbons(pen, @fates)
+      await Window.wait_for(["resize"])
+    }
+  }
+
+  <section>
+    <h3 class="caught">"{ledger.caught.with_commas()} units caught"</h3>
+    <div class="fan">
+      <canvas id="ribbons" aria-hidden="true"></canvas>
+      <ul class="fates">
+        for fate in @fates {
+          <li>"{fate.label} " <b>{fate.units.with_commas()}</b></li>
+        }
+      </ul>
+    </div>
+  </section>
+}
+
+view Hauls(dive: Dive) {
+  <section>
+    <h3>"The {dive.sea.prey} in each layer"</h3>
+    <ul class="hauls">
+      for layer in Layer.all {
+        haul = dive.haul(layer)
+        percent = 100 * haul.caught / max(haul.caught + haul.missed, 1)
+        <li>
+          "{layer.label} "
+          <span class="muted">"{haul.caught} caught, {haul.missed} got away"</span>
+          <div class="track"><div style.width="{percent}%"></div></div>
+        </li>
+      }
+    </ul>
+  </section>
+}

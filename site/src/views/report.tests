@@ -1,0 +1,52 @@
+import test_tabs { css, wait }
+import ../draw/paint { color_of }
+import ../helpers { dive_to_the_end, finished_dive, is_near, open_game }
+import ../order { Kind }
+
+with test_tabs
+
+test "the report is empty until a release, and again once the colony is called back" {
+  tab = open_game()
+  invitation = "Release a colony, and every unit of food that it catches is tracked here."
+  tab.click("Dive report")
+  expect tab.is_visible(invitation)
+  tab.click("Field guide")
+  tab.click("Release")
+  expect tab.is_visible("0 units caught")
+  tab.click("Call it back")
+  expect tab.is_visible(invitation)
+}
+
+test "the report's figures are the members' own, and add up to the catch" {
+  tab = open_game()
+  dive_to_the_end(tab)
+  dive = finished_dive(:monterey, "SFO")
+  members = dive.colony.members
+  eaten = Kind.all.map(kind => members.filter(it => it.kind == kind).sum(it => it.eaten))
+  (stored, lost) = (members[..28].sum(it => it.store), members[28..].sum(it => it.store))
+  expect tab.texts(css(".fates li")) == [
+    "Eaten by swimmers {eaten[0].with_commas()}",
+    "Eaten by feeders {eaten[1].with_commas()}",
+    "Eaten by floats {eaten[2]}",
+    "Spent on buds 140",
+    "Still stored {stored}",
+    "Lost in the break {lost}",
+  ]
+  expect tab.is_visible("{(eaten.sum() + 140 + stored + lost).with_commas()} units caught")
+  expect tab.texts(css(".hauls li")) == Layer.all.map(
+    layer => "{layer.label} {dive.haul(layer).caught} caught, {dive.haul(layer).missed} got away"
+  )
+}
+
+test "each ribbon ends at its own row, and is as thick as its share" {
+  tab = open_game()
+  dive_to_the_end(tab)
+  wait(1s)
+  ledger = Ledger(finished_dive(:monterey, "SFO").colony)
+  x = tab.bounding_box(css("#ribbons")).width - 3.0
+  for row, units in [ledger.swimmers, ledger.feeders, ledger.floats] {
+    edge = 28.0 * F64(row) + 14.0 - 13.0 * F64(units) / F64(ledger.swimmers)
+    expect is_near(tab.color_at(css("#ribbons"), x, edge + 1.0), color_of(Kind.all[row]))
+    expect tab.color_at(css("#ribbons"), x, edge - 1.0).a == 0
+  }
+}
