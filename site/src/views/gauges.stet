@@ -34,7 +34,7 @@ view DiveGauges(dive: Dive) {
       <div><dt>"Speed"</dt><dd>"{dive.speed()} cm a beat"</dd></div>
       <div><dt>"Swarm"</dt><dd>"{swarm_at(dive.beat)}%"</dd></div>
     </dl>
-    <p class="condition {dive.condition().name}">{commentary(dive.condition())}</p>
+    <p role="status" class="condition {dive.condition().name}">{commentary(dive.condition())}</p>
   </div>
 }
 

@@ -6,9 +6,11 @@ import ../draw/ribbons { Ribbon, draw_ribbons }
 import ../game
 import ../ledger { Ledger }
 import ../sea { Layer }
+import ./verdict { Verdict }
 
 pub view Report() {
   if game.dive is some(dive) {
+    <Verdict dive={dive}/>
     <FoodFlow ledger={Ledger(dive.colony)}/>
     <Hauls dive={dive}/>
   } else {

@@ -1,6 +1,6 @@
 import test_tabs { css, wait }
 import ../draw/paint { color_of }
-import ../helpers { dive_to_the_end, finished_dive, is_near, open_game }
+import ../helpers { dive_to_the_end, finished_dive, is_near, open_game, write_order }
 import ../order { Kind }
 
 with test_tabs
@@ -49,4 +49,32 @@ test "each ribbon ends at its own row, and is as thick as its share" {
     expect is_near(tab.color_at(css("#ribbons"), x, edge + 1.0), color_of(Kind.all[row]))
     expect tab.color_at(css("#ribbons"), x, edge - 1.0).a == 0
   }
+}
+
+test "the verdict comes at the break, and stays while the next order is written" {
+  tab = open_game()
+  tab.click("Release")
+  expect tab.count(css(".verdict")) == 0
+  tab.click("Field guide")
+  tab.click("Skip to the break")
+  tab.click("Add feeder")
+  tab.click("Gulf Stream")
+  expect tab.is_visible("32 m, longer than a blue whale")
+  expect tab.is_visible("It broke 28 m from the head, and lost 4 members.")
+  expect tab.name_of(css(".verdict .letters")) == "swimmer, feeder, float"
+  expect tab.has_text(css(".verdict"), "Monterey Canyon")
+  expect tab.texts(css(".advice")) == [
+    "Nothing in your order fishes the middle layer. Put a feeder two places from the nearest float.",
+  ]
+}
+
+test "a lanternfish that's caught behind the break is reported as lost" {
+  tab = open_game()
+  tab.click("Ningaloo Deep")
+  write_order(tab, "OFFF")
+  dive_to_the_end(tab)
+  expect tab.is_visible("10 m, no longer than a giant squid")
+  expect tab.is_visible("Hunger reached the head, and all 10 members were lost.")
+  expect tab.texts(css(".fates li"))[3..]
+    == ["Spent on buds 30", "Still stored 0", "Lost in the break 44"]
 }

@@ -1,0 +1,61 @@
+// Suggests what to try after a dive. These are rules of thumb, and not promises.
+import ./body
+import ./dive { Dive }
+import ./order { Order }
+import ./sea { Layer }
+
+pub type Advice =
+  | add_feeder
+  | reach(Layer)
+  | close_gap(members: Int)
+  | fish_more(Layer)
+  | swim_faster
+  | fine_tune
+
+// Little food gets through a run of this many members with no feeder.
+const long_gap = 5
+
+// A layer is wasted if more than this share of all the prey got away through it.
+const wasted_percent = 15
+
+// In centimeters a beat.
+const brisk_speed = 55
+
+pub fn advise(dive: Dive) -> Advice {
+  order = dive.colony.order
+  if not order.has(:feeder) { return :add_feeder }
+  wasted = wasted_layers(dive)
+  fished = layers_fished(order)
+  if wasted.first_where(layer => not fished.has(layer)) is some(layer) { return :reach(layer) }
+  if longest_gap(order) >= long_gap { return :close_gap(longest_gap(order)) }
+  if wasted.first() is some(layer) { return :fish_more(layer) }
+  if dive.water.drifted < brisk_speed * dive.beat { :swim_faster } else { :fine_tune }
+}
+
+// The worst comes first.
+fn wasted_layers(dive: Dive) -> List<Layer> {
+  prey = Layer.all.sum(layer => dive.haul(layer).caught + dive.haul(layer).missed)
+  wasted = Layer.all.filter(layer => dive.haul(layer).missed * 100 > prey * wasted_percent)
+  wasted.sorted_by(layer => -dive.haul(layer).missed)
+}
+
+// This looks at the middle of three repeats, since the nearest float may be in the next one.
+fn layers_fished(order: Order) -> List<Layer> {
+  var layers = List<Layer>()
+  sags = body.sags(order + order + order)
+  for turn, kind in order {
+    if kind == :feeder { layers.push(body.layer_reached(sags[order.size + turn])) }
+  }
+
+  layers
+}
+
+fn longest_gap(order: Order) -> Int {
+  var longest = 0, run = 0
+  for kind in order + order {
+    run = if kind == :feeder { 0 } else { run + 1 }
+    longest = max(longest, run)
+  }
+
+  longest
+}

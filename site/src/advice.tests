@@ -1,0 +1,23 @@
+import ./helpers { finished_dive, order_of }
+import ./sea { Sea }
+
+test "the layers and the gaps are counted across repeats" {
+  expect layers_fished(order_of("OFFFSF")) == [:upper, :middle, :deep, :upper]
+  expect layers_fished(order_of("F")) == [:deep]
+  expect longest_gap(order_of("SSFFOSO")) == 5
+}
+
+test "each piece of advice is given where taking it helps" {
+  (sea, before, advice, after) = each(
+    (Sea.monterey, "SO", Advice.add_feeder, "SFO"),
+    (Sea.monterey, "SFFO", Advice.reach(:deep), "SSFFFO"),
+    (Sea.monterey, "SSSSSSOFFF", Advice.close_gap(7), "SSSOFFF"),
+    (Sea.monterey, "SSOFFF", Advice.swim_faster, "SSOFFFS"),
+    (Sea.gulf, "SFO", Advice.reach(:middle), "SFFO"),
+    (Sea.gulf, "SFFO", Advice.fish_more(:upper), "FSFFO"),
+    (Sea.gulf, "OFFF", Advice.fine_tune, "OOFFF"),
+  )
+  dive = finished_dive(sea, before)
+  expect advise(dive) == advice
+  expect finished_dive(sea, after).colony.meters() > dive.colony.meters()
+}
