@@ -1,6 +1,8 @@
 // The state of the page: the order that's being written, and the dive that's under way.
+import storage
 import extra/sortable
 import ./dive { Condition, Dive }
+import ./logbook { Entry, Logbook }
 import ./order { Kind, Order, longest_order }
 import ./sea { Sea }
 
@@ -20,6 +22,9 @@ pub var beat_fraction = 0.0
 
 pub var is_paused = false
 pub var is_fast = false
+
+live saved_logbook = storage.slot("logbook", Logbook {})
+pub live logbook = @saved_logbook.value
 
 // This is none while there are no beads.
 pub live order = Order.of(@beads.map(bead => bead.kind))
@@ -60,8 +65,8 @@ pub fn rearrange(move: sortable.Move<Int>) {
   if not @is_diving { move.apply(edit @beads, bead => bead.id) }
 }
 
-pub fn clear() {
-  if not @is_diving { @beads.clear() }
+pub fn rewrite(kinds: [Kind]) {
+  if not @is_diving { @beads = beads_for(kinds) }
 }
 
 pub fn release() {
@@ -79,6 +84,14 @@ pub fn toggle_fast() { @is_fast = not @is_fast }
 
 pub fn skip_to_break() {
   if edit @dive is some(dive) { dive.finish() }
+  log_if_over()
+}
+
+fn log_if_over() {
+  if @dive is some(dive) and dive.is_over() {
+    entry = Entry { sea: dive.sea, order: dive.colony.order, meters: dive.colony.meters() }
+    @saved_logbook.change(it => it.record(entry))
+  }
 }
 
 task keep_time {
@@ -96,5 +109,7 @@ task keep_time {
       @beat_fraction -= 1.0
       if edit @dive is some(dive) { dive.step() }
     }
+
+    log_if_over()
   }
 }

@@ -1,4 +1,5 @@
 // The kinds of member, and the repeating order in which they bud.
+import json { Json }
 
 // A member eats one unit of food every `beats_per_meal` beats.
 pub table Kind | label: Str | letter: Str | beats_per_meal: Int | drag: Int {
@@ -6,6 +7,8 @@ pub table Kind | label: Str | letter: Str | beats_per_meal: Int | drag: Int {
   feeder       | "Feeder"   | "F"         | 5                   | 4
   float        | "Float"    | "O"         | 10                  | 1
 }
+
+pub Kind is Json
 
 pub const longest_order = 10
 

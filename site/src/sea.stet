@@ -1,4 +1,5 @@
 // The places where a colony can be released.
+import json { Json }
 
 pub table Layer | label: Str {
   upper         | "Upper"
@@ -12,6 +13,8 @@ pub table Sea | label: Str        | prey: Str     | prey_units: Size | current: 
   gulf        | "Gulf Stream"     | "copepods"    | 18               | 70           | "A racing current, with small copepods near the top."
   ningaloo    | "Ningaloo Deep"   | "lanternfish" | 44               | 10           | "Almost still water, with fat lanternfish far down."
 }
+
+pub Sea is Json
 
 // The chance, in percent, that a meter of water holds prey while the swarm is at its thickest.
 pub table richness(sea: Sea, layer: Layer) -> Int {

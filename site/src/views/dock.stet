@@ -87,7 +87,9 @@ view AddButtons() {
       <Icon name={icons.plus}/>{kind.label}
     </button>
   }
-  <button class="ghost" disabled={game.beads.is_empty()} on.click={game.clear()}>"Clear"</button>
+  <button class="ghost" disabled={game.beads.is_empty()} on.click={game.rewrite([])}>
+    "Clear"
+  </button>
 }
 
 view DiveButtons() {

@@ -13,6 +13,9 @@ pub view Gauges() {
         <p class="headline">{game.sea.label}</p>
         <p>"{game.sea.description} Each is worth {game.sea.prey_units} units of food."</p>
       </div>
+      if game.logbook.longest_in(game.sea) is some(meters) {
+        <p class="readings">"Your record here is {meters} m."</p>
+      }
     }
   </div>
 }

@@ -2,11 +2,13 @@
 import widgets/tabs
 import ../game
 import ./guide { Guide }
+import ./records { Records }
 import ./report { Report }
 
 table Leaf | label: Str {
   guide    | "Field guide"
   report   | "Dive report"
+  records  | "Logbook"
 }
 
 var leaf = Leaf.guide
@@ -33,6 +35,7 @@ pub view Notebook() {
       match @leaf {
         :guide => <Guide/>
         :report => <Report/>
+        :records => <Records/>
       }
     </tabs.Panel>
   </aside>

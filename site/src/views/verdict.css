@@ -20,7 +20,7 @@ h2 { font: 1.45rem / 1.15 var(--font-heading) }
 }
 
 .letters span {
-  width: 0.9rem;
+  width: 0.8rem;
   border-radius: 0.3rem;
   background: var(--kind);
   color: var(--background);

@@ -1,0 +1,18 @@
+h3 { margin: 0 0 -0.5rem }
+
+ul {
+  margin: 0;
+  padding: 0;
+}
+
+li {
+  display: flex;
+  align-items: center;
+  gap: 0.5rem;
+  margin: 0.2rem 0;
+  color: var(--muted-foreground);
+}
+
+li span { flex: 1 }
+li span::first-letter { text-transform: uppercase }
+.won { color: var(--bud) }

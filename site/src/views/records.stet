@@ -1,0 +1,70 @@
+// The logbook's page for the chosen sea.
+import fields
+import icons { Icon }
+import extra/data_table
+import ../game
+import ../landmarks { Landmark }
+import ../order { Kind, spell }
+import ./verdict { Letters }
+
+pub data Row { kinds: List<Kind>, meters: Int }
+pub Row is fields.Fields
+
+pub view Records() {
+  live rows =
+    game.logbook.entries_in(game.sea).map(entry => Row { kinds: entry.order, meters: entry.meters })
+  live columns = [
+    data_table.column("order", "Order", width: 152, has_data: false),
+    data_table.column("meters", "Length", width: 88),
+    data_table.actions_column("Use again", width: 62),
+  ]
+  live table = data_table.table(
+    @rows,
+    row => spell(row.kinds),
+    @columns,
+    default_sort: "-meters",
+    is_paged: false,
+  )
+
+  <h3>"Outgrown in {game.sea.label}"</h3>
+  <Trophies longest={game.logbook.longest_in(game.sea) else 0}/>
+  <data_table.Table
+    table={@table}
+    label="Dives"
+    empty="No dive has ended here yet."
+    cards={false}
+    style.max-height="24rem"
+  >
+    view cell(row, field) {
+      match field {
+        "order" => <Letters kinds={row.kinds}/>
+        "meters" => <span class="meters">"{row.meters} m"</span>
+        else => <button
+          class="small"
+          aria-label="Use {spell(row.kinds)}"
+          disabled={game.is_diving}
+          on.click={game.rewrite(row.kinds)}
+        >
+          "Use"
+        </button>
+      }
+    }
+  </data_table.Table>
+}
+
+view Trophies(longest: Int) {
+  <ul>
+    for landmark in Landmark.all {
+      is_won = longest > landmark.meters
+      <li class.won={is_won}>
+        if is_won {
+          <Icon name={icons.circle_check} aria-label="Outgrown"/>
+        } else {
+          <Icon name={icons.circle_dashed}/>
+        }
+        <span>{landmark.title}</span>
+        "{landmark.meters} m"
+      </li>
+    }
+  </ul>
+}

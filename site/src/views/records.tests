@@ -1,0 +1,55 @@
+import test_tabs { becomes_true, css }
+import ../helpers { dive_to_the_end, open_game, shown_order, write_order }
+
+with test_tabs
+
+test "each order is logged once, longest first, and can be used again after a reload" {
+  tab = open_game()
+  for letters in ["SFO", "SFFO", "F", "SFO"] {
+    write_order(tab, letters)
+    dive_to_the_end(tab)
+  }
+
+  tab.reload()
+  expect tab.is_visible("Your record here is 49 m.")
+  tab.click("Logbook")
+  expect tab.texts(css(".meters")) == ["49 m", "32 m", "21 m"]
+  expect tab.count(css(".won")) == 3
+  tab.click("Use SFFO")
+  expect shown_order(tab) == "Swimmer Feeder Feeder Float"
+  tab.click("Gulf Stream")
+  expect tab.is_visible("No dive has ended here yet.") and tab.count(css(".won")) == 0
+}
+
+test "a dive that's called back isn't logged, and one that's watched to its end is" {
+  tab = open_game()
+  tab.click("Ningaloo Deep")
+  tab.click("Release")
+  tab.click("Call it back")
+  write_order(tab, "FO")
+  tab.click("Release")
+  tab.click("Fast")
+  expect becomes_true(10s, () => tab.is_visible("The stem has broken."))
+  tab.click("Logbook")
+  expect tab.texts(css(".meters")) == ["11 m"]
+}
+
+test "two tabs that dive at once are both logged" {
+  (first, second) = (open_game(), open_game())
+  write_order(second, "SFFO")
+  for step in ["Release", "Skip to the break"] {
+    first.click(step)
+    second.click(step)
+  }
+
+  first.click("Logbook")
+  expect first.texts(css(".meters")) == ["49 m", "32 m"]
+}
+
+test "a damaged logbook or a full disk doesn't spoil a dive" {
+  tab = open_game()
+  tab.store(:local, "logbook", `{"entries":[{"sea":"monterey","order":[],"meters":5}]}`)
+  tab.set_storage_full(each(false, true))
+  dive_to_the_end(tab)
+  expect tab.is_visible("32 m, longer than a blue whale")
+}
