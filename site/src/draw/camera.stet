@@ -3,11 +3,33 @@
 // The share of the canvas's width that's left clear ahead of the head.
 const margin = 0.05
 
-pub data Camera { width: F64, height: F64, meters_in_view: F64 }
+// A lens enlarges the meter that's under it to about this many pixels.
+const lens_pixels = 44.0
+
+pub data Camera {
+  width: F64,
+  height: F64,
+  meters_in_view: F64,
+  lens_meters: F64 = 0.0,
+  lens_strength: F64 = 0.0,
+}
 
 pub fn Camera.pixels_per_meter(self) -> F64 { @width * (1.0 - margin) / @meters_in_view }
 
-pub fn Camera.x(self, meters: F64) -> F64 { @width * margin + meters * @pixels_per_meter() }
+fn Camera.plain_x(self, meters: F64) -> F64 { @width * margin + meters * @pixels_per_meter() }
+
+// This ignores the lens, which follows the pointer and doesn't move what's right under it.
+pub fn Camera.meters_at(self, x: F64) -> F64 { (x - @width * margin) / @pixels_per_meter() }
+
+// The lens is a fisheye. It spreads out what's near it, and squeezes the rest toward the edges.
+pub fn Camera.x(self, meters: F64) -> F64 {
+  (plain, center) = (@plain_x(meters), @plain_x(@lens_meters))
+  if not (0.0 < plain < @width and 0.0 < center < @width) { return plain }
+  power = (lens_pixels / @pixels_per_meter() - 1.0).clamp(0.0, 6.0) * @lens_strength
+  to_edge = if plain < center { -center } else { @width - center }
+  share = (plain - center) / to_edge
+  center + to_edge * (power + 1.0) * share / (power * share + 1.0)
+}
 
 // How large to draw a member. From far off they're drawn overlapping, so that they keep their
 // shapes.

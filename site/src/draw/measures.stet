@@ -24,13 +24,23 @@ pub fn draw_landmark(pen: Pen, camera: Camera, landmark: Landmark, opacity: F64)
 pub fn draw_ruler(pen: Pen, camera: Camera) {
   spacing = [2, 5, 10].first_where(meters => F64(meters) * camera.pixels_per_meter() > 70.0) else 20
   for meters in 0..camera.meters_in_view.to_int_clamped(0, 1000) {
-    (x, is_numbered) = (camera.x(F64(meters)), meters % spacing == 0)
+    (x, is_major) = (camera.x(F64(meters)), meters % spacing == 0)
     pen.fill_style = mist.css(0.4)
-    pen.fill_rect(x, camera.height, 1, if is_numbered { -9 } else { -4 })
-    if is_numbered {
+    pen.fill_rect(x, camera.height, 1, if is_major { -9 } else { -4 })
+
+    // The lens can squeeze two numbers together.
+    has_room = camera.x(F64(meters + spacing)) - x > 40.0 and x < camera.width - 20.0
+    if is_major and has_room {
       label(pen, "{meters} m", Point { x, y: camera.height - 14.0 }, align: :center)
     }
   }
+}
+
+// A shaft of light on the member that's being inspected.
+pub fn draw_spotlight(pen: Pen, camera: Camera, place: Int) {
+  left = camera.x(F64(place))
+  pen.fill_style = mist.css(0.07)
+  pen.fill_rect(left, 0, camera.x(F64(place + 1)) - left, camera.height)
 }
 
 // Names the members from place `from` up to place `to`, with a bracket under them.

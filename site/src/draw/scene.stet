@@ -2,6 +2,7 @@
 import ../body
 import ../landmarks { Landmark }
 import ../member { Member }
+import ./camera { Camera }
 import ./paint { mix }
 
 // In meters. It has room for the founders and the longest order.
@@ -14,6 +15,8 @@ pub data Scene {
   seconds: F64 = 0.0,
   meters_in_view: F64 = closest_view,
   seconds_since_break: F64 = 0.0,
+  lens_meters: F64 = 0.0,
+  lens_strength: F64 = 0.0,
   poses: List<Pose> = [],
   landmark_opacities: List<F64> = Landmark.all.map(_ => 0.0),
 }
@@ -41,6 +44,21 @@ pub fn Scene.frame(edit self, meters: Int, landmark: Landmark?, seconds: F64) {
   for index, other in Landmark.all {
     edit opacity = @landmark_opacities[index]
     opacity = mix(opacity, if landmark == other { 1.0 } else { 0.0 }, share)
+  }
+}
+
+pub fn Scene.aim_lens(edit self, meters: F64?, seconds: F64) {
+  @lens_meters = meters else @lens_meters
+  @lens_strength = mix(@lens_strength, if meters is none { 0.0 } else { 1.0 }, easing(seconds, 8.0))
+}
+
+pub fn Scene.camera(self, width: F64, height: F64) -> Camera {
+  Camera {
+    width,
+    height,
+    meters_in_view: @meters_in_view,
+    lens_meters: @lens_meters,
+    lens_strength: @lens_strength,
   }
 }
 

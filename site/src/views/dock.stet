@@ -20,7 +20,7 @@ pub view Dock() {
 }
 
 live hint = if game.is_diving {
-  "The lit member buds next."
+  "The lit member buds next. Point at the colony for a closer look."
 } else if game.beads.is_empty() {
   "Add at least one member."
 } else if game.can_add {

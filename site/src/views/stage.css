@@ -7,4 +7,6 @@ canvas {
   position: absolute;
   width: 100%;
   height: 100%;
+  outline-offset: -2px;
+  touch-action: pan-y;
 }

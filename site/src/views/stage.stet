@@ -14,6 +14,7 @@ import ../landmarks { Landmark, next_to_outgrow }
 import ../draw/diagram { draw_diagram }
 import ../draw/measures
 import ./gauges { Gauges }
+import ./inspector { Inspector }
 
 // Before a release, the stage shows how this many members would hang. They run well past its edge,
 // since a float that's out of sight still holds up the stem.
@@ -26,10 +27,53 @@ live preview: List<Member> = match game.order {
   none => founders.map(kind => Member { kind })
 }
 
+// The camera that the latest frame was drawn with.
+var latest_camera: Camera? = none
+
+// Where the player is looking, in meters from the head.
+var gaze: F64? = none
+
+live inspected: Int? = member_at(@gaze)
+
+fn member_at(meters: F64?) -> Int? {
+  place = try (try meters).floor().to_int()
+  if 0 <= place < try game.shown_dive?.colony.meters() { place } else { none }
+}
+
+// During a dive the lens only comes up near the stem, so a resting pointer doesn't bend the view.
+fn look_at(event: PointerEvent) {
+  is_near = not game.is_diving or 0.2 < event.y / event.height < 0.52
+  @gaze = if is_near { @latest_camera?.meters_at(event.x) } else { none }
+}
+
+fn look_along(step: Int) {
+  length = game.shown_dive?.colony.meters() else return
+  place = @inspected.map(it => it + step) else 0
+  @gaze = F64(place.clamp(0, length - 1)) + 0.5
+}
+
 pub view Stage() {
   <section class="stage">
-    <canvas id="sea" role="img" aria-label="The colony" on.mount={await animate(element)}></canvas>
+    <canvas
+      id="sea"
+      role="img"
+      aria-label="The colony. After a release, the left and right arrows inspect its members."
+      tabindex="0"
+      on.mount={await animate(element)}
+      on.pointerdown={look_at(event)}
+      on.pointermove={look_at(event)}
+      on.pointerleave={@gaze = none}
+      on.keydown.left.prevent={look_along(-1)}
+      on.keydown.right.prevent={look_along(1)}
+      on.keydown.escape={@gaze = none}
+      on.blur={@gaze = none}
+    ></canvas>
     <Gauges/>
+    <div aria-live={if game.is_diving { "off" } else { "polite" }}>
+      if game.shown_dive is some(dive) and @inspected is some(place) {
+        <Inspector colony={dive.colony} place={place}/>
+      }
+    </div>
   </section>
 }
 
@@ -42,7 +86,8 @@ fn animate(canvas: HTMLCanvasElement) {
     advance(edit scene, (now - last_frame) / 1000.0)
     last_frame = now
     (width, height) = paint.fit(pen)
-    camera = Camera { width, height, meters_in_view: scene.meters_in_view }
+    camera = scene.camera(width, height)
+    @latest_camera = camera
     ocean.draw_water(pen, camera, game.sea)
     match game.shown_dive {
       some(dive) => draw_dive(pen, camera, scene, dive)
@@ -53,6 +98,7 @@ fn animate(canvas: HTMLCanvasElement) {
 
 fn advance(edit scene: Scene, seconds: F64) {
   if not (game.is_diving and game.is_paused) { scene.seconds += seconds }
+  scene.aim_lens(if @inspected is none { none } else { @gaze }, seconds)
   dive = game.shown_dive else {
     scene.seconds_since_break = 0.0
     scene.follow(@preview, seconds)
@@ -80,7 +126,9 @@ fn draw_dive(pen: Pen, camera: Camera, scene: Scene, dive: Dive) {
   drifted = (F64(dive.water.drifted) + F64(dive.speed()) * game.beat_fraction) / 100.0
   ocean.draw_snow(pen, camera, drifted, scene.seconds)
   for index, landmark in Landmark.all {
-    measures.draw_landmark(pen, camera, landmark, scene.landmark_opacities[index])
+    // The lens doesn't bend a landmark, which would then be out of scale.
+    opacity = scene.landmark_opacities[index] * (1.0 - scene.lens_strength)
+    measures.draw_landmark(pen, camera, landmark, opacity)
   }
 
   pen.global_alpha = 1.0 - scene.aftermath()
@@ -89,6 +137,7 @@ fn draw_dive(pen: Pen, camera: Camera, scene: Scene, dive: Dive) {
   pen.global_alpha = scene.aftermath()
   if dive.is_over() { draw_diagram(pen, camera, dive.colony) }
   pen.global_alpha = 1
+  if @inspected is some(place) { measures.draw_spotlight(pen, camera, place) }
   measures.draw_ruler(pen, camera)
   draw_chain(pen, camera, scene, dive.colony.members, dive.colony.break_at, game.beat_fraction)
 }

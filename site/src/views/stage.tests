@@ -64,3 +64,45 @@ test "the stretch that broke off is shaded red, until the order is changed" {
   wait(1s)
   expect tab.color_at(css("#sea"), lost, y).r < 20
 }
+
+test "pointing at a member shows its own account, until the pointer leaves" {
+  tab = open_game()
+  dive_to_the_end(tab)
+  wait(5s)
+  feeder = finished_dive(:monterey, "SFO").colony.members[17]
+  tab.point_at(css("#sea"), x_after_break(tab, 17.5, 32), 150.0)
+  expect tab.texts(css(".inspector h3")) == ["Feeder at 18 m fed"]
+  expect tab.texts(css(".inspector dt")) == ["Caught", "Gave", "Ate", "Bud", "Holds"]
+  given = 840 - feeder.eaten - 5 - feeder.store
+  expect tab.texts(css(".inspector dd"))
+    == ["840", "{given}", "{feeder.eaten}", "5", "{feeder.store}"]
+  tab.point_at(css("#sea"), x_after_break(tab, each(-0.5, 32.5), 32), 150.0)
+  expect tab.count(css(".inspector")) == 0
+  tab.point_at(css("#sea"), x_after_break(tab, 31.5, 32), 150.0)
+  expect tab.texts(css(".inspector h3")) == ["Swimmer at 32 m lost"] and tab.is_visible("Was given")
+  tab.hover("Release")
+  expect tab.count(css(".inspector")) == 0
+}
+
+test "the arrow keys walk along the colony, and stop at its ends" {
+  tab = open_game()
+  tab.press_in(css("#sea"), "right")
+  expect tab.count(css(".inspector")) == 0
+  tab.click("Release")
+  for _ in 0..2 { tab.press_in(css("#sea"), "left") }
+  expect tab.texts(css(".inspector h3")) == ["Float at 1 m fed"]
+  for _ in 0..6 { tab.press("right") }
+  expect tab.texts(css(".inspector h3")) == ["Feeder at 4 m fed"]
+  tab.press("escape")
+  expect tab.count(css(".inspector")) == 0
+}
+
+test "a finger holds the lens, until it lifts or the page scrolls" {
+  tab = open_game()
+  dive_to_the_end(tab)
+  wait(1s)
+  tab.finger_down(css("#sea"), 200.0, 150.0)
+  expect tab.count(css(".inspector")) == 1
+  if each(true, false) { tab.finger_up() } else { tab.cancel_touch() }
+  expect tab.count(css(".inspector")) == 0
+}
