@@ -1,4 +1,6 @@
 // The Longest Animal: write the order in which a siphonophore buds, and see how long it grows.
+import widgets/toasts
+import widgets/tooltips
 import ./game
 import ./sea { Sea }
 import ./views/dock { Dock }
@@ -15,6 +17,8 @@ view Page() {
     <Stage/>
     <Dock/>
     <Notebook/>
+    <toasts.ToastList/>
+    <tooltips.Tooltips/>
   </main>
 }
 

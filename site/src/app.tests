@@ -1,6 +1,6 @@
 import test_tabs { BrowserTab, becomes_true, css, wait }
 import ./dive { Dive }
-import ./helpers { dive_to_the_end, open_game, order_of, write_order }
+import ./helpers { dive_to_the_end, open_game, order_of, shown_order, write_order }
 
 with test_tabs
 
@@ -56,4 +56,24 @@ test "changing the order or the sea after a dive goes back to planning" {
   expect headline(tab) == "Ningaloo Deep"
   dive_to_the_end(tab)
   expect headline(tab) == "93 m" and tab.is_visible("Longer than every ship here")
+}
+
+test "a copied link gives a friend the reported dive, whatever has been written since" {
+  tab = open_game()
+  tab.click("Gulf Stream")
+  write_order(tab, "OFFF")
+  dive_to_the_end(tab)
+  tab.click("Add swimmer")
+  tab.click("Ningaloo Deep")
+  tab.click("Copy a link to this dive")
+  expect tab.is_visible("Link copied.")
+  expect (tab.copied() else "").ends_with("/?sea=gulf&order=OFFF")
+  friend = open_game("/?sea=gulf&order=OFFF")
+  dive_to_the_end(friend)
+  expect headline(friend) == "86 m"
+}
+
+test "a mangled link opens the usual first screen" {
+  tab = open_game(each("/?sea=moon&order=SFX", "/?order=", "/?order=SSSSSSSSSSS"))
+  expect headline(tab) == "Monterey Canyon" and shown_order(tab) == "Swimmer Feeder Float"
 }

@@ -2,17 +2,21 @@
 import storage
 import extra/sortable
 import ./dive { Condition, Dive }
+import ./link { linked_order, linked_sea }
 import ./logbook { Entry, Logbook }
 import ./order { Kind, Order, longest_order }
 import ./sea { Sea }
 
 const beats_per_second = 10.0
 
+// It falls short of the first ship, and the advice at its break says how to pass that.
+const first_order: Order = [:swimmer, :feeder, :float]
+
 // One place in the order that's being written. Its id lets it be dragged.
 pub data Bead { key id: Int, kind: Kind }
 
-pub var sea = Sea.monterey
-pub var beads = beads_for([:swimmer, :feeder, :float])
+pub var sea = linked_sea() else Sea.monterey
+pub var beads = beads_for(linked_order() else first_order)
 
 // The latest dive, which is kept once it's over.
 pub var dive: Dive? = none

@@ -3,6 +3,13 @@
   gap: 0.35rem;
 }
 
+header {
+  display: flex;
+  align-items: center;
+  gap: 0.5rem;
+}
+
+button { margin-inline-start: auto }
 h2, p { margin: 0 }
 h2 { font: 1.45rem / 1.15 var(--font-heading) }
 

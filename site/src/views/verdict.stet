@@ -1,4 +1,7 @@
 // Says how a dive ended, and what might do better.
+import icons { Icon }
+import widgets/toasts
+import ../link { link_to }
 import ../advice { Advice, advise }
 import ../dive { Dive }
 import ../landmarks { outgrown }
@@ -10,7 +13,18 @@ pub view Verdict(dive: Dive) {
   meters = dive.colony.meters()
 
   <section class="verdict">
-    <p class="muted"><Letters kinds={dive.colony.order}/>" · {dive.sea.label}"</p>
+    <header>
+      <Letters kinds={dive.colony.order}/>
+      <span class="muted">{dive.sea.label}</span>
+      <button
+        class="ghost small icon"
+        aria-label="Copy a link to this dive"
+        data-tip="Copy a link to this dive"
+        on.click={copy_link(link_to(dive.sea, dive.colony.order))}
+      >
+        <Icon name={icons.link}/>
+      </button>
+    </header>
     <h2>
       match outgrown(meters) {
         some(landmark) => "{meters} m, longer than {landmark.title}"
@@ -26,6 +40,16 @@ pub view Verdict(dive: Dive) {
     </p>
     <p class="advice">{wording(advise(dive))}</p>
   </section>
+}
+
+action copy_link(link: Text) {
+  skip if running
+
+  if await Clipboard.write(link) {
+    toasts.show("Link copied.", kind: :success)
+  } else {
+    toasts.show("This browser wouldn’t copy the link, which is {link}", kind: :error, duration: 0s)
+  }
 }
 
 // An order in brief, as a row of colored letters.
