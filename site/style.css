@@ -63,7 +63,15 @@ h1 {
 }
 
 .masthead p {
-  flex: 1;
+  flex: auto;
   margin: 0;
   color: var(--muted-foreground);
+}
+
+@media (width < 36rem) {
+  .masthead {
+    flex-direction: column;
+    gap: 0.2rem;
+    padding-inline: 0.5rem;
+  }
 }

@@ -14,7 +14,7 @@ test "a colony grows, stalls, starves and breaks, and then another can be releas
   expect tab.texts(css(".readings dd")) == ["20 cm a beat", "100%"]
   for commentary in [
     "The colony is growing.",
-    "The growing end can’t afford a bud. Time hurries on…",
+    "Too little food to bud. Time hurries on…",
     "A stretch of the stem is starving!",
     "The stem has broken.",
   ] {
@@ -41,6 +41,7 @@ test "the clock gives ten beats a second, or forty when it's fast, and none whil
   if beats_a_second == 40 { tab.click("Fast") }
   wait(3s)
   tab.click("Pause")
+  expect tab.is_visible("Paused.")
   wait(3s)
   expect headline(tab) == length_after(3 * beats_a_second)
 }
@@ -76,4 +77,18 @@ test "a copied link gives a friend the reported dive, whatever has been written 
 test "a mangled link opens the usual first screen" {
   tab = open_game(each("/?sea=moon&order=SFX", "/?order=", "/?order=SSSSSSSSSSS"))
   expect headline(tab) == "Monterey Canyon" and shown_order(tab) == "Swimmer Feeder Float"
+}
+
+test "the longest order fits a phone, before, during and after its dive" {
+  tab = open_game("/?order=SSFOFFSSSF")
+  tab.resize(360, 740)
+  for step in ["Field guide", "Release", "Skip to the break", "Logbook"] {
+    tab.click(step)
+    expect not tab.overflows_horizontally(css("html"))
+  }
+}
+
+test "clicking about at random never breaks the page" {
+  set_time_limit(120s)
+  open_game().run_random_steps(60)
 }

@@ -31,10 +31,12 @@ pub fn Camera.x(self, meters: F64) -> F64 {
   center + to_edge * (power + 1.0) * share / (power * share + 1.0)
 }
 
+pub fn Camera.member_room(self, meters: F64) -> F64 { @x(meters + 0.5) - @x(meters - 0.5) }
+
 // How large to draw a member. From far off they're drawn overlapping, so that they keep their
 // shapes.
 pub fn Camera.member_size(self, meters: F64) -> F64 {
-  room = @x(meters + 0.5) - @x(meters - 0.5)
+  room = @member_room(meters)
   min(min(room * 0.85 + 9.0, room * 2.6), @height * 0.12)
 }
 

@@ -60,7 +60,8 @@ fn figure_of(camera: Camera, scene: Scene, member: Member, place: Size) -> Figur
       scene.aftermath(),
     ),
     phase: scene.seconds * 6.0 - F64(place) * 0.9,
-    opacity: 1.0,
+    // Light adds up, so members that overlap are dimmed to keep their colors.
+    opacity: min(0.2 + camera.member_room(meters) / size, 1.0),
   }
 }
 
@@ -71,7 +72,7 @@ fn set_adrift(edit piece: [Figure], camera: Camera, parting: F64) {
     edit figure = piece[index]
     figure.at.x += camera.width * 0.03 * parting
     figure.at.y += camera.height * sink * parting
-    figure.opacity = mix(1.0, 0.55, parting)
+    figure.opacity *= mix(1.0, 0.8, parting)
   }
 }
 

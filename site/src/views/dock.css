@@ -87,3 +87,29 @@ p { color: var(--muted-foreground) }
   margin-inline-start: auto;
   font-weight: 600;
 }
+
+/* The dive's buttons keep to the far side, so a click that comes just after the break adds nothing. */
+footer:has(.fast) { justify-content: end }
+.fast ~ .primary { margin-inline-start: 0 }
+
+.fast[aria-pressed="true"] {
+  background: var(--food);
+  color: var(--background);
+}
+
+@media (width < 36rem) {
+  .dock { padding-inline: 0.75rem }
+
+  .bead {
+    --portrait-size: 2.4rem;
+    align-content: end;
+    width: 4.2rem;
+  }
+
+  footer button {
+    flex: auto;
+    padding-inline: 0.5rem;
+  }
+
+  .primary { width: 100% }
+}

@@ -24,7 +24,7 @@ live hint = if game.is_diving {
 } else if game.beads.is_empty() {
   "Add at least one member."
 } else if game.can_add {
-  "It repeats for as long as the colony grows. Drag to rearrange it."
+  "It repeats as the colony grows. Drag to rearrange it."
 } else {
   "An order holds {longest_order} members at most."
 }
@@ -93,7 +93,7 @@ view AddButtons() {
 }
 
 view DiveButtons() {
-  <button aria-pressed={game.is_fast} on.click={game.toggle_fast()}>
+  <button class="fast" aria-pressed={game.is_fast} on.click={game.toggle_fast()}>
     <Icon name={icons.fast_forward}/>"Fast"
   </button>
   <button on.click={game.skip_to_break()}>

@@ -37,3 +37,12 @@ dd {
 
 .stalled { color: var(--food) }
 .starving, .broken { color: #ff9088 }
+
+@media (width < 36rem) {
+  .gauges {
+    inset: 0.6rem 0.75rem auto;
+    font-size: 0.75rem;
+  }
+
+  .headline { font-size: 1.7rem }
+}

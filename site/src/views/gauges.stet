@@ -37,13 +37,15 @@ view DiveGauges(dive: Dive) {
       <div><dt>"Speed"</dt><dd>"{dive.speed()} cm a beat"</dd></div>
       <div><dt>"Swarm"</dt><dd>"{swarm_at(dive.beat)}%"</dd></div>
     </dl>
-    <p role="status" class="condition {dive.condition().name}">{commentary(dive.condition())}</p>
+    <p role="status" class="condition {dive.condition().name}">
+      if game.is_diving and game.is_paused { "Paused." } else { {commentary(dive.condition())} }
+    </p>
   </div>
 }
 
 table commentary(condition: Condition) -> Str {
   :growing  => "The colony is growing."
-  :stalled  => "The growing end can’t afford a bud. Time hurries on…"
+  :stalled  => "Too little food to bud. Time hurries on…"
   :starving => "A stretch of the stem is starving!"
   :broken   => "The stem has broken."
 }

@@ -17,3 +17,10 @@
   padding: 1rem 1.25rem;
   overflow-y: auto;
 }
+
+@media (width < 56rem) {
+  .notebook {
+    border-inline-start: 0;
+    border-top: var(--hairline);
+  }
+}

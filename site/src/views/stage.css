@@ -10,3 +10,7 @@ canvas {
   outline-offset: -2px;
   touch-action: pan-y;
 }
+
+@media (width < 56rem) {
+  .stage { height: 26rem }
+}

@@ -97,7 +97,10 @@ fn animate(canvas: HTMLCanvasElement) {
 }
 
 fn advance(edit scene: Scene, seconds: F64) {
-  if not (game.is_diving and game.is_paused) { scene.seconds += seconds }
+  // The scene's own clock drives the swaying and pulsing, which are only for show.
+  is_still =
+    (game.is_diving and game.is_paused) or Window.matches_media("(prefers-reduced-motion: reduce)")
+  if not is_still { scene.seconds += seconds }
   scene.aim_lens(if @inspected is none { none } else { @gaze }, seconds)
   dive = game.shown_dive else {
     scene.seconds_since_break = 0.0
