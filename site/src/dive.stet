@@ -23,6 +23,8 @@ pub type Dive {
   pub readonly beat: Int = 0,
   last_bud_beat: Int = 0,
   hauls: List<Haul> = Layer.all.map(_ => Haul {}),
+  // How many meters of water behind the tail have had their prey counted as missed.
+  wake: Int = 0,
 }
 
 pub fn Dive.new(sea: Sea, order: Order) -> Dive {
@@ -54,7 +56,7 @@ pub fn Dive.step(edit self) {
   @fish()
   @colony.pass_food()
   @colony.eat(@beat)
-  if @beat - @last_bud_beat >= beats_per_bud and @colony.bud() { @last_bud_beat = @beat }
+  if @beat - @last_bud_beat >= beats_per_bud { @bud() }
   @colony.strain()
 }
 
@@ -65,6 +67,17 @@ pub fn Dive.finish(edit self) {
 fn Dive.drift(edit self) {
   if not @water.drift(@speed(), @beat) { return }
   for layer in @water.prey_at(@colony.meters()) { @hauls[Int(layer)].missed += 1 }
+  @wake += 1
+}
+
+fn Dive.bud(edit self) {
+  if not @colony.bud() { return }
+  @last_bud_beat = @beat
+  if @wake == 0 { return }
+
+  // The bud has overtaken this prey, which hasn't got away after all.
+  for layer in @water.prey_at(@colony.meters() - 1) { @hauls[Int(layer)].missed -= 1 }
+  @wake -= 1
 }
 
 fn Dive.fish(edit self) {

@@ -1,4 +1,4 @@
-import ./helpers { finished_dive }
+import ./helpers { finished_dive, order_of }
 import ./ledger { Ledger }
 import ./order { founders }
 
@@ -33,4 +33,26 @@ test "prey in a layer that no tentacle reaches all drifts past" {
   dive = finished_dive(:monterey, "SF")
   expect dive.haul(:upper).caught == 0 and dive.haul(:upper).missed > 100
   expect dive.haul(:deep).caught > dive.haul(:deep).missed
+}
+
+fn prey_between(water: Water, from: Int, to: Int) -> Int {
+  var count = 0
+  for place in from..to { count += water.prey_at(place).size }
+  count
+}
+
+// A bud can overtake prey that has only just passed the tail.
+test "each animal that the colony meets is caught, gone or still below it, and only once" {
+  var dive = Dive(each(Sea.monterey, Sea.ningaloo), order_of(each("SFO", "F", "SSOFFF")))
+  var arrived = 0, farthest_touched = founders.size
+  while not dive.is_over() {
+    meters_before = dive.water.drifted / 100
+    dive.step()
+    if dive.water.drifted / 100 > meters_before { arrived += dive.water.prey_at(0).size }
+    farthest_touched = max(farthest_touched, dive.colony.meters() - dive.water.drifted / 100)
+  }
+
+  met = arrived + prey_between(Water(dive.sea), 0, farthest_touched)
+  counted = Layer.all.sum(layer => dive.haul(layer).caught + dive.haul(layer).missed)
+  expect met == counted + prey_between(dive.water, 0, dive.colony.meters())
 }
