@@ -38,6 +38,9 @@ pub fn Colony.is_lost(self, place: Int) -> Bool { @break_at is some(first) and p
 // Gives prey that's worth `units` to the member at `place`.
 pub fn Colony.feed(edit self, place: Size, units: Size) {
   require not @is_broken() and place < @members.size and @members[place].can_catch()
+  claim @members.size == old @members.size
+  claim @members[place].store == old @members[place].store + units
+  claim every other, before in old @members { other == place or @members[other] == before }
 
   edit feeder = @members[place]
   feeder.store += units
@@ -59,6 +62,12 @@ pub fn Colony.pass_food(edit self) {
 
 pub fn Colony.eat(edit self, beat: Int) {
   require not @is_broken()
+
+  // Each member eats only from its own store.
+  claim @members.size == old @members.size
+  claim every place, before in old @members {
+    @members[place].store + @members[place].eaten == before.store + before.eaten
+  }
 
   @members = @members.map(member => member.after_beat(beat))
 }

@@ -18,6 +18,8 @@ spec fn eaten_by(members: [Member], kind: Kind) -> Int {
 }
 
 pub fn Ledger.new(colony: Colony) -> Ledger {
+  spec first_lost = colony.break_at else colony.members.size
+
   // Every whole unit caught is stored, spent or lost with a broken piece.
   claim result.caught
     == result.stored + result.lost + result.swimmers + result.feeders + result.floats + result.buds
@@ -25,8 +27,9 @@ pub fn Ledger.new(colony: Colony) -> Ledger {
   claim result.swimmers == eaten_by(colony.members, :swimmer)
   claim result.feeders == eaten_by(colony.members, :feeder)
   claim result.floats == eaten_by(colony.members, :float)
+  claim result.buds == colony.members.sum(member => member.spent_on_bud)
   claim result.stored + result.lost == colony.members.sum(member => member.store)
-  claim colony.is_broken() or result.lost == 0
+  claim result.lost == colony.members[first_lost..].sum(member => member.store)
 
   var ledger = Ledger {}
   for place, member in colony.members {
@@ -39,6 +42,8 @@ pub fn Ledger.new(colony: Colony) -> Ledger {
         + ledger.floats
         + ledger.buds
         + (if place == 0 { 0 } else { colony.members[place - 1].passed_behind })
+
+    invariant ledger.lost == colony.members[min(first_lost, place)..place].sum(it => it.store)
 
     ledger.caught += member.caught
     ledger.buds += member.spent_on_bud

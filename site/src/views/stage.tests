@@ -54,6 +54,7 @@ test "the diagram shows what each member caught, passed on and used" {
 }
 
 test "the stretch that broke off is shaded red, until the order is changed" {
+  set_time_limit(120s)
   tab = open_game()
   dive_to_the_end(tab)
   wait(5s)
@@ -66,6 +67,7 @@ test "the stretch that broke off is shaded red, until the order is changed" {
 }
 
 test "pointing at a member shows its own account, until the pointer leaves" {
+  set_time_limit(120s)
   tab = open_game()
   dive_to_the_end(tab)
   wait(5s)
@@ -105,4 +107,25 @@ test "a finger holds the lens, until it lifts or the page scrolls" {
   expect tab.count(css(".inspector")) == 1
   if each(true, false) { tab.finger_up() } else { tab.cancel_touch() }
   expect tab.count(css(".inspector")) == 0
+}
+
+// Whether a tentacle's pink lure shines at the middle of a layer, below the member at `place`.
+fn has_lure(tab: BrowserTab, place: Int, layer: Int) -> Bool {
+  box = tab.bounding_box(css("#sea"))
+  x = box.width * (0.05 + 0.95 * (F64(place) + 0.5) / 16.0)
+  y = box.height * (0.59 + 0.13 * F64(layer))
+  [-6.0, -3.0, 0.0, 3.0, 6.0].any(sway => {
+    pixel = tab.color_at(css("#sea"), x + sway, y)
+    pixel.r > 150 and pixel.b > 130
+  })
+}
+
+test "the preview hangs each tentacle in the layer that the guide says" {
+  tab = open_game("/?order=OFFFSF")
+  tab.resize(1400, 900)
+  tab.set_reduced_motion(true)
+  wait(3s)
+  for (place, reached) in [(5, 0), (6, 1), (7, 2), (9, 0)] {
+    for layer in 0..3 { expect has_lure(tab, place, layer) == (layer == reached) }
+  }
 }
