@@ -12,7 +12,10 @@
   --food: rgb(255 209 102);
   --hunger: rgb(255 84 72);
   --bud: rgb(126 240 176);
+}
 
+/* The deep sea is dark, whatever the device prefers. */
+.app.dark {
   --background: #06111f;
   --card: #0b1a2c;
   --popover: #0b1a2c;
@@ -22,6 +25,8 @@
   --accent: #152b44;
   --border: #1a3049;
   --hairline: 1px solid var(--border);
+
+  background: var(--background);
 }
 
 /* A wide window holds everything at once. In a narrow one, the parts are stacked and it scrolls. */
