@@ -1,6 +1,6 @@
 import test_tabs { BrowserTab, becomes_true, css, wait }
 import ./dive { Dive }
-import ./helpers { dive_to_the_end, open_game, order_of, shown_order, write_order }
+import ./helpers { dive_to_the_end, finished_dive, open_game, order_of, shown_order, write_order }
 
 with test_tabs
 
@@ -10,6 +10,7 @@ test "a colony grows, stalls, starves and breaks, and then another can be releas
   set_time_limit(120s)
   tab = open_game()
   tab.click("Release")
+  released_at = Clock.now()
   expect headline(tab) == "4 m" and tab.is_visible("To outgrow: a giant squid, 13 m")
   expect tab.texts(css(".readings dd")) == ["20 cm a beat", "100%"]
   for commentary in [
@@ -25,7 +26,11 @@ test "a colony grows, stalls, starves and breaks, and then another can be releas
   expect tab.is_visible("To outgrow: Cousteau’s ship Calypso, 42 m")
 
   // It breaks at beat 695, which is 205 beats from the end of the swarm's 450-beat decline.
-  expect tab.texts(css(".readings dd"))[1] == "45%"
+  speed = finished_dive(:monterey, "SFO").speed()
+  expect tab.texts(css(".readings dd")) == ["{speed} cm a beat", "45%"]
+
+  // Those beats would have taken 69.5 seconds if the clock hadn't hurried through the stall.
+  expect Clock.now() - released_at < 55s
 }
 
 fn length_after(beats: Int) -> Text {

@@ -48,3 +48,12 @@ test "a pause doesn't carry over to the next dive" {
   tab.click("Release")
   expect tab.is_visible("Pause")
 }
+
+test "the lit member is the one that buds next" {
+  tab = open_game()
+  tab.click("Release")
+  for (length, next) in [("6 m", "Float"), ("8 m", "Feeder")] {
+    wait(1s)
+    expect tab.is_visible(length) and tab.texts(css(".bead[aria-current=true]")) == [next]
+  }
+}

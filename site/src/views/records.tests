@@ -53,3 +53,10 @@ test "a damaged logbook or a full disk doesn't spoil a dive" {
   dive_to_the_end(tab)
   expect tab.is_visible("32 m, longer than a blue whale")
 }
+
+test "a colony that's just as long as Calypso hasn't outgrown it" {
+  tab = open_game("/?order=SSFFSS")
+  dive_to_the_end(tab)
+  tab.click("Logbook")
+  expect tab.texts(css(".meters")) == ["42 m"] and tab.count(css(".won")) == 2
+}

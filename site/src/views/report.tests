@@ -78,3 +78,14 @@ test "a lanternfish that's caught behind the break is reported as lost" {
   expect tab.texts(css(".fates li"))[3..]
     == ["Spent on buds 30", "Still stored 0", "Lost in the break 44"]
 }
+
+test "a layer's bar is empty if all its prey got away, and mostly full if most was caught" {
+  tab = open_game("/?order=SF")
+  dive_to_the_end(tab)
+  bars = Layer.all.map(
+    layer => tab.attribute(css(".hauls li:nth-child({Int(layer) + 1}) .track div"), "style")
+  )
+  deep = finished_dive(:monterey, "SF").haul(:deep)
+  expect bars[0] == "width: 0%;"
+  expect bars[2] == "width: {deep.caught * 100 / (deep.caught + deep.missed)}%;"
+}
