@@ -3,6 +3,7 @@
 @palette { color: #54d6ff; gray: cool }
 
 :root {
+  --background: light-dark(white, #06111f);
   --font-heading: "Iowan Old Style", Palatino, Georgia, "Liberation Serif", serif;
 
   /* src/draw/paint.stet repeats these colors. */
@@ -16,7 +17,6 @@
 
 /* The deep sea is dark, whatever the device prefers. */
 .app.dark {
-  --background: #06111f;
   --card: #0b1a2c;
   --popover: #0b1a2c;
   --muted: #0f2136;

@@ -72,6 +72,7 @@ fn set_adrift(edit piece: [Figure], camera: Camera, parting: F64) {
     edit figure = piece[index]
     figure.at.x += camera.width * 0.03 * parting
     figure.at.y += camera.height * sink * parting
+    figure.tip_y += camera.height * sink * parting
     figure.opacity *= mix(1.0, 0.8, parting)
   }
 }

@@ -97,14 +97,18 @@ footer:has(.fast) { justify-content: end }
   color: var(--background);
 }
 
-@media (width < 36rem) {
-  .dock { padding-inline: 0.75rem }
-
+@media (width < 78rem) {
   .bead {
     --portrait-size: 2.4rem;
     align-content: end;
-    width: 4.2rem;
+    width: 3.5rem;
+    font-size: 0.7rem;
   }
+}
+
+@media (width < 36rem) {
+  .dock { padding-inline: 0.75rem }
+  .bead { width: 4.2rem }
 
   footer button {
     flex: auto;
