@@ -1,5 +1,5 @@
 // The chain of members. Only this file can change one, so its claims hold for the whole page.
-import ./member { Member, reel_beats }
+import ./member { Member, has_lived_a_beat, patience, reel_beats }
 import ./order { Order, founders, kind_at }
 import ./stem
 
@@ -18,6 +18,7 @@ pub type Colony {
   claim every place, member in @members { member.kind == kind_at(@order, place) }
   // No member makes, destroys or owes food.
   claim every member in @members { member.is_balanced() }
+  claim every member in @members { 0 <= member.hunger <= patience }
   // What a member has passed on, its neighbor has taken, and nothing leaks from either end.
   claim every place in 1..@members.size {
     @members[place].taken_from_ahead == @members[place - 1].passed_behind
@@ -68,6 +69,8 @@ pub fn Colony.eat(edit self, beat: Int) {
   claim every place, before in old @members {
     @members[place].store + @members[place].eaten == before.store + before.eaten
   }
+
+  claim every place, before in old @members { has_lived_a_beat(before, @members[place], beat) }
 
   @members = @members.map(member => member.after_beat(beat))
 }

@@ -37,9 +37,31 @@ pub fn Member.is_starving(self) -> Bool { @hunger >= patience }
 
 pub fn Member.can_catch(self) -> Bool { @kind == :feeder and @reeling == 0 and @store < appetite }
 
+// A meal is one unit. It's eaten on the beats when it's due, by a member that holds any food.
+pub spec fn meal_size(kind: Kind, held: Int, beat: Int) -> Int {
+  if held > 0 and beat % kind.beats_per_meal == 0 { 1 } else { 0 }
+}
+
+// Hunger eases by one in a beat with food, and builds by one in a beat without.
+pub spec fn next_hunger(hunger: Int, held: Int) -> Int {
+  if held > 0 { max(hunger - 1, 0) } else { min(hunger + 1, patience) }
+}
+
+// The meal comes out of the member's store, and the rest of its account stays as it was.
+pub spec fn has_lived_a_beat(before: Member, after: Member, beat: Int) -> Bool {
+  meal = meal_size(before.kind, before.store, beat)
+  Member { store, eaten, hunger, reeling, .. } = after
+  store == before.store - meal
+    and eaten == before.eaten + meal
+    and hunger == next_hunger(before.hunger, before.store)
+    and reeling == max(before.reeling - 1, 0)
+    and after == Member { ..before, store, eaten, hunger, reeling }
+}
+
 // The member after a beat, in which it eats if a meal is due and goes hungry if it has nothing.
 pub fn Member.after_beat(self, beat: Int) -> Member {
   claim if @store > 0 and @hunger >= 0 { result.hunger <= @hunger }
+  claim has_lived_a_beat(self, result, beat)
 
   has_food = @store > 0
   meal = if has_food and beat % @kind.beats_per_meal == 0 { 1 } else { 0 }
