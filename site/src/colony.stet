@@ -14,6 +14,8 @@ pub type Colony {
 }
   claim @members.size >= founders.size
   claim if @break_at is some(place) { place < @members.size }
+  // A break is where the starving stretch is, and nothing moves it afterward.
+  claim if @break_at is not none { stem.breaks_at(@members, @break_at) }
   // The members stand in the written order.
   claim every place, member in @members { member.kind == kind_at(@order, place) }
   // No member makes, destroys or owes food.
@@ -101,6 +103,7 @@ pub fn Colony.bud(edit self) -> Bool {
 pub fn Colony.strain(edit self) {
   require not @is_broken()
   claim @members == old @members and @order == old @order
+  claim stem.breaks_at(@members, @break_at)
 
   @break_at = stem.find_break(@members)
 }

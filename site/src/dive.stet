@@ -3,6 +3,7 @@ import ./body
 import ./colony { Colony }
 import ./order { Order }
 import ./sea { Layer, Sea }
+import ./stem
 import ./water { Speed, Water }
 
 // The least time between two buds.
@@ -49,6 +50,9 @@ pub fn Dive.step(edit self) {
   claim @colony.order == old @colony.order
   claim old @colony.members.size <= @colony.members.size <= old @colony.members.size + 1
   claim if old @is_over() { identical(self, old self) }
+
+  // No beat ends with a starving stretch unbroken, or with a break anywhere else.
+  claim stem.breaks_at(@colony.members, @colony.break_at)
 
   if @is_over() { return }
   @beat += 1

@@ -1,5 +1,5 @@
 // How food moves along the shared stem, and where the stem gives way.
-import ./member { Member }
+import ./member { Member, patience }
 
 // The fuller of two neighbors gives the other about a third of the difference between them. With a
 // third, a member can serve both sides in one beat from what it already holds.
@@ -39,6 +39,47 @@ pub fn after_passing(members: [Member], place: Size) -> Member {
   }
 }
 
+// Whether the member at `place` and the two ahead of it are all starving.
+pub spec fn ends_starving_trio(members: [Member], place: Int) -> Bool {
+  2 <= place < members.size
+    and members[place - 2].hunger >= patience
+    and members[place - 1].hunger >= patience
+    and members[place].hunger >= patience
+}
+
+// Whether this is where the stem has to part: at the front of the hungry stretch that holds the
+// first three starving members in a row, or nowhere if there aren't three.
+pub spec fn breaks_at(members: [Member], break_at: Size?) -> Bool {
+  first = break_at
+    else return every place in 0..members.size { not ends_starving_trio(members, place) }
+
+  first < members.size
+    and (first == 0 or members[first - 1].hunger <= 0)
+    and any last in first..members.size {
+      ends_starving_trio(members, last)
+        and (every place in 0..last { not ends_starving_trio(members, place) })
+        and every place in first..=last { members[place].hunger > 0 }
+    }
+}
+
+// The rule leaves no choice of where to break.
+pub proof fn break_has_one_place(members: [Member], one: Size?, other: Size?) {
+  require breaks_at(members, one) and breaks_at(members, other)
+  claim one == other
+}
+
+// A break never takes a fed member that's ahead of all the starvation, and never leaves any of
+// three starving neighbors on the colony.
+pub proof fn break_takes_no_more_or_less(members: [Member], first: Size, place: Size) {
+  require breaks_at(members, first) and place < members.size
+  claim if members[place].hunger == 0
+      and every ahead in 0..place { members[ahead].hunger < patience } {
+    place < first
+  }
+
+  claim if ends_starving_trio(members, place) { first <= place - 2 }
+}
+
 // The stem breaks when three members in a row are starving. It parts ahead of the whole hungry
 // stretch that they're in, and this returns the place of the first member to be lost.
 pub fn find_break(members: [Member]) -> Size? {
@@ -54,10 +95,17 @@ pub fn find_break(members: [Member]) -> Size? {
       and (first == 0 or not members[first - 1].is_hungry())
   }
 
+  claim breaks_at(members, result)
+
   var stretch_start: Size = 0
   for place, member in members {
+    invariant stretch_start <= place
+    invariant every hungry in stretch_start..place { members[hungry].hunger > 0 }
+    invariant every ahead in 0..place { not ends_starving_trio(members, ahead) }
+
     if not member.is_hungry() { stretch_start = place + 1 }
     if place >= 2 and members[place - 2..=place].all(it => it.is_starving()) {
+      prove ends_starving_trio(members, place)
       return stretch_start
     }
   }

@@ -11,3 +11,8 @@ test "the stem parts ahead of the first hungry stretch that's starving" {
   expect find_break(with_hunger([9, 0, 1, 12, 30, 30, 30, 0, 30, 30, 30])) == 2
   expect find_break(with_hunger([1, 30, 30, 30])) == 0
 }
+
+test "a chain that's too short can't break, and one that's all starving breaks at the head" {
+  expect find_break(with_hunger([30, 30][..each(0..=2)])) is none
+  expect find_break(with_hunger([30, 30, 30, 30])) == 0
+}
