@@ -1,6 +1,6 @@
 // The prey that drift past a colony, from its head to its tail.
 import random
-import ./sea { Layer, Sea, richness, swarm_at }
+import ./sea { Layer, Sea, richness, swarm_at, swarm_ends_at }
 
 // How much water is followed, in meters ahead of the head and in all. No order reaches 100 m.
 pub const meters_ahead = 8
@@ -11,35 +11,56 @@ pub const top_speed = 100
 pub type Speed = Int where 0 <= it <= top_speed
 
 pub type Water {
-  sea: Sea,
+  pub readonly sea: Sea,
   dice: random.Rng,
   // The layers that hold prey in each meter, starting with the one farthest ahead.
-  pub readonly meters: List<List<Layer>> = [],
+  pub readonly meters: List<List<Layer>>,
   // How far the water has moved past the colony, in centimeters.
   pub readonly drifted: Int = 0,
 }
+  claim @meters.size == meters_followed and @drifted >= 0
 
 // Each sea has a fixed seed, so the same order always has the same fate there.
 pub fn Water.new(sea: Sea) -> Water {
-  var water = Water { sea, dice: random.new(Int(sea)) }
-  for _ in 0..meters_followed { water.add_meter(swarm_at(0)) }
-  water
+  claim result.sea == sea
+
+  var dice = random.new(Int(sea)), meters = List<List<Layer>>()
+  for _ in 0..meters_followed { meters.insert(0, stock_meter(edit dice, sea, swarm_at(0))) }
+  Water { sea, dice, meters }
 }
 
-fn Water.add_meter(edit self, swarm: Int) {
+fn stock_meter(edit dice: random.Rng, sea: Sea, swarm: Int) -> List<Layer> {
+  claim if swarm == 0 { result.is_empty() }
+
   var layers = List<Layer>()
   for layer in Layer.all {
-    if @dice.below(100 * 100) < richness(@sea, layer) * swarm { layers.push(layer) }
+    if dice.below(100 * 100) < richness(sea, layer) * swarm { layers.push(layer) }
   }
 
-  @meters.insert(0, layers)
+  layers
 }
 
 // The layers that hold prey below the member at `place`.
 pub fn Water.prey_at(self, place: Int) -> [Layer] { @meters[meters_ahead + place] }
 
+// Whether a meter of water has lost one animal from this layer, and nothing else.
+pub spec fn has_lost_one(before: [Layer], after: [Layer], taken: Layer) -> Bool {
+  before.find(taken) is some(found) and after == before.without(found)
+}
+
 // Takes the prey from a layer below the member at `place`, and says whether there was any.
 pub fn Water.take_prey(edit self, place: Int, layer: Layer) -> Bool {
+  claim result == (old self).prey_at(place).has(layer)
+  claim every index, before in old @meters {
+    if result and index == meters_ahead + place {
+      has_lost_one(before, @meters[index], layer)
+    } else {
+      @meters[index] == before
+    }
+  }
+
+  claim @sea == old @sea and @drifted == old @drifted
+
   edit layers = @meters[meters_ahead + place]
   found = layers.find(layer) else return false
   _ = layers.remove(found)
@@ -48,10 +69,22 @@ pub fn Water.take_prey(edit self, place: Int, layer: Layer) -> Bool {
 
 // Moves the water for one beat, and says whether that brought all the prey to the next member.
 pub fn Water.drift(edit self, speed: Speed, beat: Int) -> Bool {
+  claim @sea == old @sea and @drifted == old @drifted + speed
+  claim @drifted / 100 == old @drifted / 100 + (if result { 1 } else { 0 })
+
+  // Prey only comes in at the far end ahead, and only while the swarm lasts.
+  claim if result {
+    every index in 1..meters_followed { @meters[index] == old @meters[index - 1] }
+  } else {
+    @meters == old @meters
+  }
+
+  claim if result and beat >= swarm_ends_at { @meters[0].is_empty() }
+
   meters_before = @drifted / 100
   @drifted += speed
   if @drifted / 100 == meters_before { return false }
-  @add_meter(swarm_at(beat))
+  @meters.insert(0, stock_meter(edit @dice, @sea, swarm_at(beat)))
   @meters.truncate(meters_followed)
   true
 }
