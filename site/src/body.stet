@@ -9,6 +9,8 @@ const pull = 160
 
 // How far each member is from the nearest float, which is how far the stem sags there.
 pub fn sags(kinds: [Kind]) -> List<Int> {
+  claim result.size == kinds.size
+
   var distances = kinds.map(kind => if kind == :float { 0 } else { kinds.size })
   for place in 1..kinds.size {
     distances[place] = min(distances[place], distances[place - 1] + 1)

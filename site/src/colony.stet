@@ -1,5 +1,5 @@
 // The chain of members. Only this file can change one, so its claims hold for the whole page.
-import ./member { Member, has_lived_a_beat, patience, reel_beats }
+import ./member { Member, has_caught, has_lived_a_beat, patience, reel_beats }
 import ./order { Order, founders, kind_at }
 import ./stem
 
@@ -38,12 +38,16 @@ pub fn Colony.is_broken(self) -> Bool { @break_at is not none }
 
 pub fn Colony.is_lost(self, place: Int) -> Bool { @break_at is some(first) and place >= first }
 
+pub spec fn Colony.units_caught(self) -> Int { @members.sum(member => member.caught) }
+
 // Gives prey that's worth `units` to the member at `place`.
 pub fn Colony.feed(edit self, place: Size, units: Size) {
   require not @is_broken() and place < @members.size and @members[place].can_catch()
   claim @members.size == old @members.size
   claim @members[place].store == old @members[place].store + units
+  claim has_caught(old @members[place], @members[place], units)
   claim every other, before in old @members { other == place or @members[other] == before }
+  claim @units_caught() == old @units_caught() + units
 
   edit feeder = @members[place]
   feeder.store += units
@@ -60,6 +64,8 @@ pub fn Colony.pass_food(edit self) {
       == before.store + stem.crossing(old @members, place) - stem.crossing(old @members, place + 1)
   }
 
+  claim @units_caught() == old @units_caught()
+
   @members = List.filled_by(@members.size, place => stem.after_passing(@members, place))
 }
 
@@ -73,6 +79,7 @@ pub fn Colony.eat(edit self, beat: Int) {
   }
 
   claim every place, before in old @members { has_lived_a_beat(before, @members[place], beat) }
+  claim @units_caught() == old @units_caught()
 
   @members = @members.map(member => member.after_beat(beat))
 }
@@ -90,6 +97,7 @@ pub fn Colony.bud(edit self) -> Bool {
   }
 
   claim @order == old @order and every place in 0..end { @members[place] == old @members[place] }
+  claim @units_caught() == old @units_caught()
 
   last = @members.size - 1
   if @members[last].store < bud_cost { return false }

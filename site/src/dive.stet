@@ -1,10 +1,11 @@
 // One colony's life, a beat at a time, from its release until its stem breaks.
 import ./body
 import ./colony { Colony }
+import ./member { Member, appetite, has_caught }
 import ./order { Order }
 import ./sea { Layer, Sea }
 import ./stem
-import ./water { Speed, Water }
+import ./water { Speed, Water, has_lost_one, meters_ahead }
 
 // The least time between two buds.
 pub const beats_per_bud = 5
@@ -27,6 +28,9 @@ pub type Dive {
   // How many meters of water behind the tail have had their prey counted as missed.
   wake: Int = 0,
 }
+  claim @water.sea == @sea and @hauls.size == Layer.all.size
+  // All the food that the members have caught is the worth of the animals in the report.
+  claim @colony.units_caught() == @sea.prey_units * @hauls.sum(haul => haul.caught)
 
 pub fn Dive.new(sea: Sea, order: Order) -> Dive {
   Dive { sea, colony: Colony(order), water: Water(sea) }
@@ -69,6 +73,8 @@ pub fn Dive.finish(edit self) {
 }
 
 fn Dive.drift(edit self) {
+  claim identical(@colony, old @colony) and @sea == old @sea
+
   if not @water.drift(@speed(), @beat) { return }
   for layer in @water.prey_at(@colony.meters()) { @hauls[Int(layer)].missed += 1 }
   @wake += 1
@@ -84,8 +90,50 @@ fn Dive.bud(edit self) {
   @wake -= 1
 }
 
+// A feeder that's neither reeling in nor full takes an animal from the layer that it reaches.
+spec fn catches(member: Member, layer: Layer, prey: [Layer]) -> Bool {
+  member.kind == :feeder and member.reeling == 0 and member.store < appetite and prey.has(layer)
+}
+
+// Either one animal has left the water below this member and become its food, or neither the
+// member nor that water has changed.
+spec fn has_fished(before: Dive, after: Dive, place: Int, layer: Layer) -> Bool {
+  member = before.colony.members.get(place) else return false
+  member_after = after.colony.members.get(place) else return false
+  (prey, prey_after) = (before.water.below(place), after.water.below(place))
+  if catches(member, layer, prey) {
+    has_caught(member, member_after, before.sea.prey_units)
+      and has_lost_one(prey, prey_after, layer)
+  } else {
+    member_after == member and prey_after == prey
+  }
+}
+
 fn Dive.fish(edit self) {
-  for place, sag in @sags() {
+  claim @colony.members.size == old @colony.members.size
+  claim every place, sag in old @sags() {
+    has_fished(old self, self, place, body.layer_reached(sag))
+  }
+
+  claim every index, prey in old @water.meters {
+    0 <= index - meters_ahead < @colony.members.size or @water.meters[index] == prey
+  }
+
+  sags = @sags()
+  for place, sag in sags {
+    invariant @colony.members.size == sags.size
+    invariant every done in 0..place {
+      has_fished(old self, self, done, body.layer_reached(sags[done]))
+    }
+
+    invariant every later in place..sags.size {
+      @colony.members[later] == old @colony.members[later]
+    }
+
+    invariant every index, prey in old @water.meters {
+      0 <= index - meters_ahead < place or @water.meters[index] == prey
+    }
+
     layer = body.layer_reached(sag)
     if @colony.members[place].can_catch() and @water.take_prey(place, layer) {
       @colony.feed(place, @sea.prey_units)

@@ -37,6 +37,14 @@ pub fn Member.is_starving(self) -> Bool { @hunger >= patience }
 
 pub fn Member.can_catch(self) -> Bool { @kind == :feeder and @reeling == 0 and @store < appetite }
 
+// A catch goes into the feeder's store and is booked as caught, and nothing else is booked.
+pub spec fn has_caught(before: Member, after: Member, units: Int) -> Bool {
+  Member { store, caught, .. } = after
+  store == before.store + units
+    and caught == before.caught + units
+    and after == Member { ..before, store, caught, reeling: reel_beats }
+}
+
 // A meal is one unit. It's eaten on the beats when it's due, by a member that holds any food.
 pub spec fn meal_size(kind: Kind, held: Int, beat: Int) -> Int {
   if held > 0 and beat % kind.beats_per_meal == 0 { 1 } else { 0 }

@@ -43,6 +43,11 @@ fn stock_meter(edit dice: random.Rng, sea: Sea, swarm: Int) -> List<Layer> {
 // The layers that hold prey below the member at `place`.
 pub fn Water.prey_at(self, place: Int) -> [Layer] { @meters[meters_ahead + place] }
 
+// The same, for claims. They count water that isn't followed as empty.
+pub spec fn Water.below(self, place: Int) -> [Layer] {
+  if 0 <= meters_ahead + place < @meters.size { @meters[meters_ahead + place] } else { [] }
+}
+
 // Whether a meter of water has lost one animal from this layer, and nothing else.
 pub spec fn has_lost_one(before: [Layer], after: [Layer], taken: Layer) -> Bool {
   before.find(taken) is some(found) and after == before.without(found)
