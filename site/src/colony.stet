@@ -64,6 +64,7 @@ pub fn Colony.pass_food(edit self) {
       == before.store + stem.crossing(old @members, place) - stem.crossing(old @members, place + 1)
   }
 
+  claim every place, after in @members { stem.has_traded(old @members, place, after) }
   claim @units_caught() == old @units_caught()
 
   @members = List.filled_by(@members.size, place => stem.after_passing(@members, place))
@@ -84,6 +85,18 @@ pub fn Colony.eat(edit self, beat: Int) {
   @members = @members.map(member => member.after_beat(beat))
 }
 
+// The last member has paid for a new one, which has an empty account. Nothing else has changed.
+pub spec fn has_budded(before: [Member], after: [Member]) -> Bool {
+  end = before.size - 1
+  if end < 0 or after.size != end + 2 { return false }
+  Member { store, spent_on_bud, .. } = after[end]
+  store == before[end].store - bud_cost
+    and spent_on_bud == before[end].spent_on_bud + bud_cost
+    and after[end] == Member { ..before[end], store, spent_on_bud }
+    and after[end + 1] == Member { kind: after[end + 1].kind }
+    and every place in 0..end { after[place] == before[place] }
+}
+
 // Adds the next member of the order if the last member can pay for it, and says whether it could.
 pub fn Colony.bud(edit self) -> Bool {
   require not @is_broken()
@@ -97,6 +110,7 @@ pub fn Colony.bud(edit self) -> Bool {
   }
 
   claim @order == old @order and every place in 0..end { @members[place] == old @members[place] }
+  claim if result { has_budded(old @members, @members) }
   claim @units_caught() == old @units_caught()
 
   last = @members.size - 1

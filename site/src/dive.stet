@@ -1,11 +1,11 @@
 // One colony's life, a beat at a time, from its release until its stem breaks.
+import ./beat { Beat, catches_last_the_beat, has_fished, stages_make_a_beat }
 import ./body
-import ./colony { Colony }
-import ./member { Member, appetite, has_caught }
+import ./colony { Colony, bud_cost, has_budded }
 import ./order { Order }
 import ./sea { Layer, Sea }
 import ./stem
-import ./water { Speed, Water, has_lost_one, meters_ahead }
+import ./water { Speed, Water, meters_ahead, meters_behind }
 
 // The least time between two buds.
 pub const beats_per_bud = 5
@@ -51,9 +51,24 @@ pub fn Dive.sags(self) -> List<Int> { body.sags(@colony.members.map(member => me
 pub fn Dive.haul(self, layer: Layer) -> Haul { @hauls[Int(layer)] }
 
 pub fn Dive.step(edit self) {
-  claim @colony.order == old @colony.order
+  spec runs = not old @is_over()
+  spec waited = old @beat + 1 - old @last_bud_beat
+  claim @colony.order == old @colony.order and @sea == old @sea
   claim old @colony.members.size <= @colony.members.size <= old @colony.members.size + 1
   claim if old @is_over() { identical(self, old self) }
+  claim if runs { @beat == old @beat + 1 }
+  claim if runs { @water.drifted == old @water.drifted + old @speed() }
+  claim if runs { Beat(old self, self).turns_prey_into_food(old @sags()) }
+  claim if runs { Beat(old self, self).spares_prey_out_of_reach() }
+  claim if runs { Beat(old self, self).passes_food_once() }
+  claim if runs { Beat(old self, self).moves_no_unit_twice() }
+  claim if runs { Beat(old self, self).serves_each_meal_once() }
+  claim if runs {
+    Beat(old self, self).buds_if_affordable(waited >= beats_per_bud)
+  }
+
+  claim @last_bud_beat
+    == if @colony.meters() > old @colony.meters() { @beat } else { old @last_bud_beat }
 
   // No beat ends with a starving stretch unbroken, or with a break anywhere else.
   claim stem.breaks_at(@colony.members, @colony.break_at)
@@ -61,11 +76,18 @@ pub fn Dive.step(edit self) {
   if @is_over() { return }
   @beat += 1
   @drift()
+  spec drifted = self
   @fish()
+  spec fished = self
   @colony.pass_food()
+  spec traded = @colony.members
   @colony.eat(@beat)
-  if @beat - @last_bud_beat >= beats_per_bud { @bud() }
+  spec fed = @colony.members
+  is_bud_due = @beat - @last_bud_beat >= beats_per_bud
+  if is_bud_due { @bud() }
   @colony.strain()
+  proof stages_make_a_beat(Beat(old self, self), fished.colony.members, traded, fed, is_bud_due)
+  proof catches_last_the_beat(Beat(old self, self), drifted, fished, old @sags())
 }
 
 pub fn Dive.finish(edit self) {
@@ -74,6 +96,10 @@ pub fn Dive.finish(edit self) {
 
 fn Dive.drift(edit self) {
   claim identical(@colony, old @colony) and @sea == old @sea
+  claim @water.drifted == old @water.drifted + old @speed()
+  claim every place in 1 - meters_ahead..meters_behind {
+    @water.below(place) == Beat(old self, self).prey_brought(place)
+  }
 
   if not @water.drift(@speed(), @beat) { return }
   for layer in @water.prey_at(@colony.meters()) { @hauls[Int(layer)].missed += 1 }
@@ -81,6 +107,15 @@ fn Dive.drift(edit self) {
 }
 
 fn Dive.bud(edit self) {
+  spec members = old @colony.members
+  claim if members[members.size - 1].store >= bud_cost {
+    has_budded(members, @colony.members) and @last_bud_beat == @beat
+  } else {
+    identical(self, old self)
+  }
+
+  claim identical(@water, old @water) and @beat == old @beat
+
   if not @colony.bud() { return }
   @last_bud_beat = @beat
   if @wake == 0 { return }
@@ -88,25 +123,6 @@ fn Dive.bud(edit self) {
   // The bud has overtaken this prey, which hasn't got away after all.
   for layer in @water.prey_at(@colony.meters() - 1) { @hauls[Int(layer)].missed -= 1 }
   @wake -= 1
-}
-
-// A feeder that's neither reeling in nor full takes an animal from the layer that it reaches.
-spec fn catches(member: Member, layer: Layer, prey: [Layer]) -> Bool {
-  member.kind == :feeder and member.reeling == 0 and member.store < appetite and prey.has(layer)
-}
-
-// Either one animal has left the water below this member and become its food, or neither the
-// member nor that water has changed.
-spec fn has_fished(before: Dive, after: Dive, place: Int, layer: Layer) -> Bool {
-  member = before.colony.members.get(place) else return false
-  member_after = after.colony.members.get(place) else return false
-  (prey, prey_after) = (before.water.below(place), after.water.below(place))
-  if catches(member, layer, prey) {
-    has_caught(member, member_after, before.sea.prey_units)
-      and has_lost_one(prey, prey_after, layer)
-  } else {
-    member_after == member and prey_after == prey
-  }
 }
 
 fn Dive.fish(edit self) {

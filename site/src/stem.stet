@@ -1,9 +1,14 @@
 // How food moves along the shared stem, and where the stem gives way.
 import ./member { Member, patience }
 
+// A third of the difference, to the nearest whole unit.
+pub spec fn fair_share(ahead: Int, behind: Int) -> Int { (ahead - behind + 1).floor_div(3) }
+
 // The fuller of two neighbors gives the other about a third of the difference between them. With a
 // third, a member can serve both sides in one beat from what it already holds.
 fn share(ahead: Int, behind: Int) -> Int {
+  claim result == fair_share(ahead, behind)
+
   if ahead >= behind { (ahead - behind + 1) / 3 } else { -((behind - ahead + 1) / 3) }
 }
 
@@ -25,6 +30,23 @@ pub proof fn food_goes_to_the_emptier(members: [Member], place: Size) {
   require 0 < place < members.size
   claim (crossing(members, place) > 0) == (members[place - 1].store >= members[place].store + 2)
   claim (crossing(members, place) < 0) == (members[place].store >= members[place - 1].store + 2)
+}
+
+// The member has traded once with each neighbor, and booked that and nothing else.
+pub spec fn has_traded(members: [Member], place: Int, after: Member) -> Bool {
+  before = members.get(place) else return false
+  taken = if place > 0 { fair_share(members[place - 1].store, before.store) } else { 0 }
+  passed = if place + 1 < members.size {
+    fair_share(before.store, members[place + 1].store)
+  } else {
+    0
+  }
+
+  Member { store, taken_from_ahead, passed_behind, .. } = after
+  store == before.store + taken - passed
+    and taken_from_ahead == before.taken_from_ahead + taken
+    and passed_behind == before.passed_behind + passed
+    and after == Member { ..before, store, taken_from_ahead, passed_behind }
 }
 
 // The member at `place`, once it has traded with its two neighbors.

@@ -5,6 +5,7 @@ import ./sea { Layer, Sea, richness, swarm_at, swarm_ends_at }
 // How much water is followed, in meters ahead of the head and in all. No order reaches 100 m.
 pub const meters_ahead = 8
 const meters_followed = 200
+pub const meters_behind = meters_followed - meters_ahead
 
 // In centimeters a beat. It's one member's length, so no prey can jump past a tentacle.
 pub const top_speed = 100
