@@ -1,16 +1,17 @@
 // What one beat has to do, as the difference between a dive before it and after it. `Dive.step`
 // claims all of this. None of it runs, and it mustn't be merged with the code that it checks.
 import ./body
-import ./colony { bud_cost, has_budded }
+import ./colony { Colony, bud_cost, has_budded }
 import ./dive { Dive }
 import ./member {
-  Member, appetite, has_caught, has_lived_a_beat, meal_size, next_hunger, reel_beats,
+  Member, appetite, has_caught, has_lived_a_beat, meal_size, next_hunger, patience, reel_beats,
 }
-import ./sea { Layer }
-import ./stem { fair_share, has_traded }
+import ./sea { Layer, swarm_ends_at }
+import ./stem { breaks_at, ends_starving_trio, fair_share, has_traded }
 import ./water { has_lost_one, meters_ahead, meters_behind }
 
 part proofs/beat
+part proofs/ending
 
 pub spec data Beat { before: Dive, after: Dive }
 
@@ -47,10 +48,11 @@ spec fn Beat.held_after_passing(self, place: Int) -> Int {
   @held_before_passing(place) + @passed_behind(place - 1) - @passed_behind(place)
 }
 
+spec fn Beat.meters_moved(self) -> Int { @after.water.drifted / 100 - @before.water.drifted / 100 }
+
 // The prey that the current has brought below `place`, before any of it is caught.
 pub spec fn Beat.prey_brought(self, place: Int) -> [Layer] {
-  meters_moved = @after.water.drifted / 100 - @before.water.drifted / 100
-  if place < meters_behind { @before.water.below(place - meters_moved) } else { [] }
+  if place < meters_behind { @before.water.below(place - @meters_moved()) } else { [] }
 }
 
 // A feeder that's neither reeling in nor full takes an animal from the layer that it reaches.
@@ -95,6 +97,12 @@ pub spec fn Beat.spares_prey_out_of_reach(self) -> Bool {
   every place in 1 - meters_ahead..meters_behind {
     0 <= place < @places() or @after.water.below(place) == @prey_brought(place)
   }
+}
+
+pub spec fn Beat.brings_prey_only_in_the_swarm(self) -> Bool {
+  farthest = @after.water.meters[0]
+  if @meters_moved() == 0 { return farthest == @before.water.meters[0] }
+  @after.beat < swarm_ends_at or farthest.is_empty()
 }
 
 // Each pair of neighbors shares just once, and nothing goes past the last member.

@@ -38,6 +38,8 @@ pub fn pull_of(members: [Member], place: Size) -> Int {
 
 // How fast the water goes past the colony.
 pub fn speed(members: [Member], sea: Sea) -> Speed {
+  claim result >= sea.current
+
   var total_pull = 0
   for place in 0..members.size { total_pull += pull_of(members, place) }
   min(sea.current + total_pull / members.sum(member => member.kind.drag), top_speed)

@@ -1,5 +1,5 @@
 // One colony's life, a beat at a time, from its release until its stem breaks.
-import ./beat { Beat, catches_last_the_beat, has_fished, stages_make_a_beat }
+import ./beat { Beat }
 import ./body
 import ./colony { Colony, bud_cost, has_budded }
 import ./order { Order }
@@ -28,7 +28,7 @@ pub type Dive {
   // How many meters of water behind the tail have had their prey counted as missed.
   wake: Int = 0,
 }
-  claim @water.sea == @sea and @hauls.size == Layer.all.size
+  claim @water.sea == @sea and @hauls.size == Layer.all.size and @beat >= 0
   // All the food that the members have caught is the worth of the animals in the report.
   claim @colony.units_caught() == @sea.prey_units * @hauls.sum(haul => haul.caught)
 
@@ -56,10 +56,14 @@ pub fn Dive.step(edit self) {
   claim @colony.order == old @colony.order and @sea == old @sea
   claim old @colony.members.size <= @colony.members.size <= old @colony.members.size + 1
   claim if old @is_over() { identical(self, old self) }
-  claim if runs { @beat == old @beat + 1 }
+  claim if runs {
+    @beat == old @beat + 1 and @water.drifted > old @water.drifted
+  }
+
   claim if runs { @water.drifted == old @water.drifted + old @speed() }
   claim if runs { Beat(old self, self).turns_prey_into_food(old @sags()) }
   claim if runs { Beat(old self, self).spares_prey_out_of_reach() }
+  claim if runs { Beat(old self, self).brings_prey_only_in_the_swarm() }
   claim if runs { Beat(old self, self).passes_food_once() }
   claim if runs { Beat(old self, self).moves_no_unit_twice() }
   claim if runs { Beat(old self, self).serves_each_meal_once() }
@@ -86,17 +90,48 @@ pub fn Dive.step(edit self) {
   is_bud_due = @beat - @last_bud_beat >= beats_per_bud
   if is_bud_due { @bud() }
   @colony.strain()
-  proof stages_make_a_beat(Beat(old self, self), fished.colony.members, traded, fed, is_bud_due)
-  proof catches_last_the_beat(Beat(old self, self), drifted, fished, old @sags())
+  proof beat.stages_make_a_beat(
+    Beat(old self, self),
+    fished.colony.members,
+    traded,
+    fed,
+    is_bud_due,
+  )
+  proof beat.catches_last_the_beat(Beat(old self, self), drifted, fished, old @sags())
 }
 
 pub fn Dive.finish(edit self) {
-  while not @is_over() { @step() }
+  claim terminates
+  claim @is_over() and @sea == old @sea and @colony.order == old @colony.order
+
+  // How far the water had drifted when prey could last have come in.
+  spec var mark = @water.drifted / 100
+  while not @is_over() {
+    invariant beat.is_clear_since(self, mark)
+    decreases (
+      beat.beats_of_swarm_left(self),
+      beat.drift_until_clear(self, mark),
+      max(beat.food_uneaten(self), 0),
+      beat.wait_left(self),
+    )
+
+    spec before = self
+    @step()
+    proof beat.nears_the_end(
+      Beat(before, self),
+      before.sags(),
+      @beat - before.last_bud_beat >= beats_per_bud,
+      mark,
+    )
+    spec mark = if beat.beats_of_swarm_left(before) > 0 { @water.drifted / 100 } else { mark }
+  }
 }
 
 fn Dive.drift(edit self) {
   claim identical(@colony, old @colony) and @sea == old @sea
   claim @water.drifted == old @water.drifted + old @speed()
+  claim @water.drifted > old @water.drifted
+  claim Beat(old self, self).brings_prey_only_in_the_swarm()
   claim every place in 1 - meters_ahead..meters_behind {
     @water.below(place) == Beat(old self, self).prey_brought(place)
   }
@@ -128,7 +163,7 @@ fn Dive.bud(edit self) {
 fn Dive.fish(edit self) {
   claim @colony.members.size == old @colony.members.size
   claim every place, sag in old @sags() {
-    has_fished(old self, self, place, body.layer_reached(sag))
+    beat.has_fished(old self, self, place, body.layer_reached(sag))
   }
 
   claim every index, prey in old @water.meters {
@@ -139,7 +174,7 @@ fn Dive.fish(edit self) {
   for place, sag in sags {
     invariant @colony.members.size == sags.size
     invariant every done in 0..place {
-      has_fished(old self, self, done, body.layer_reached(sags[done]))
+      beat.has_fished(old self, self, done, body.layer_reached(sags[done]))
     }
 
     invariant every later in place..sags.size {
