@@ -1,11 +1,22 @@
 // The Longest Animal: write the order in which a siphonophore buds, and see how long it grows.
 import widgets/toasts
 import widgets/tooltips
+import ./colony { Colony }
+import ./dive { Dive }
 import ./game
 import ./sea { Sea }
 import ./views/dock { Dock }
 import ./views/notebook { Notebook }
 import ./views/stage { Stage }
+import ./water { Water }
+
+// Nothing on the page gets around the claims on a beat by running one of its stages alone.
+claim never uses Water.drift except [Dive.step]
+claim never uses Water.take_prey except [Dive.step]
+claim never uses Colony.feed except [Dive.step]
+claim never uses Colony.pass_food except [Dive.step]
+claim never uses Colony.eat except [Dive.step]
+claim never uses Colony.bud except [Dive.step]
 
 view Page() {
   <main class="app dark">

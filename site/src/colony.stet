@@ -27,7 +27,16 @@ pub type Colony {
   }
   claim @members[0].taken_from_ahead == 0 and @members[@members.size - 1].passed_behind == 0
 
+// Just the founders, who have no food and no hunger.
+pub spec fn Colony.is_newborn(self) -> Bool {
+  @break_at is none
+    and @members.size == founders.size
+    and every member in @members { member == Member { kind: member.kind } }
+}
+
 pub fn Colony.new(order: Order) -> Colony {
+  claim result.order == order and result.is_newborn()
+
   Colony { order, members: founders.map(kind => Member { kind }) }
 }
 

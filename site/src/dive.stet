@@ -33,6 +33,9 @@ pub type Dive {
   claim @colony.units_caught() == @sea.prey_units * @hauls.sum(haul => haul.caught)
 
 pub fn Dive.new(sea: Sea, order: Order) -> Dive {
+  claim result.sea == sea and result.colony.order == order and result.beat == 0
+  claim result.colony.is_newborn()
+
   Dive { sea, colony: Colony(order), water: Water(sea) }
 }
 

@@ -56,3 +56,18 @@ test "each animal that the colony meets is caught, gone or still below it, and o
   counted = Layer.all.sum(layer => dive.haul(layer).caught + dive.haul(layer).missed)
   expect met == counted + prey_between(dive.water, 0, dive.colony.meters())
 }
+
+test "skipping to the break gives the same dive as watching it" (
+  sea: Sea,
+  order: Order,
+  beats: u8,
+) {
+  set_time_limit(120s)
+  var watched = Dive(sea, order)
+  for _ in 0..beats { watched.step() }
+  var skipped = copy watched
+  skipped.finish()
+  while not watched.is_over() { watched.step() }
+  expect skipped.beat == watched.beat and skipped.colony == watched.colony
+  expect skipped.hauls == watched.hauls and skipped.water.meters == watched.water.meters
+}
