@@ -1,6 +1,5 @@
 // What one beat has to do, as the difference between a dive before it and after it. `Dive.step`
 // claims all of this. None of it runs, and it mustn't be merged with the code that it checks.
-import ./body
 import ./colony { Colony, bud_cost, has_budded }
 import ./dive { Dive }
 import ./member {
@@ -55,6 +54,11 @@ pub spec fn Beat.prey_brought(self, place: Int) -> [Layer] {
   if place < meters_behind { @before.water.below(place - @meters_moved()) } else { [] }
 }
 
+// Next to a float a feeder fishes the upper layer, two away the middle, and any farther the deep.
+pub spec fn layer_fished(sag: Int) -> Layer {
+  if sag <= 1 { :upper } else if sag == 2 { :middle } else { :deep }
+}
+
 // A feeder that's neither reeling in nor full takes an animal from the layer that it reaches.
 spec fn catches(member: Member, layer: Layer, prey: [Layer]) -> Bool {
   member.kind == :feeder and member.reeling == 0 and member.store < appetite and prey.has(layer)
@@ -76,7 +80,7 @@ pub spec fn has_fished(before: Dive, after: Dive, place: Int, layer: Layer) -> B
 
 // A member gains one animal's worth of food if one leaves the water below it, and otherwise none.
 spec fn Beat.fishes(self, place: Int, sag: Int) -> Bool {
-  (member, layer) = (member_at(@before, place), body.layer_reached(sag))
+  (member, layer) = (member_at(@before, place), layer_fished(sag))
   (prey, prey_left) = (@prey_brought(place), @after.water.below(place))
   reeling = member_at(@after, place).reeling
   if catches(member, layer, prey) {

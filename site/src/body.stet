@@ -7,16 +7,46 @@ import ./water { Speed, top_speed }
 // One swimmer's pull. Dividing the colony's pull by its drag gives centimeters a beat.
 const pull = 160
 
+spec fn is_float_at(kinds: [Kind], place: Int) -> Bool {
+  0 <= place < kinds.size and kinds[place] == :float
+}
+
+// Whether there's a float just this far from `place`. The chain's whole length stands for none.
+spec fn leads_to_float(kinds: [Kind], place: Int, sag: Int) -> Bool {
+  0 <= sag <= kinds.size
+    and (sag == kinds.size or is_float_at(kinds, place - sag) or is_float_at(kinds, place + sag))
+}
+
 // How far each member is from the nearest float, which is how far the stem sags there.
 pub fn sags(kinds: [Kind]) -> List<Int> {
   claim result.size == kinds.size
+  claim every place, sag in result { leads_to_float(kinds, place, sag) }
+  claim every place, sag in result {
+    every other, kind in kinds { kind != :float or sag <= (place - other).abs() }
+  }
 
   var distances = kinds.map(kind => if kind == :float { 0 } else { kinds.size })
   for place in 1..kinds.size {
+    invariant every at, sag in distances {
+      0 <= sag <= kinds.size and (sag == kinds.size or is_float_at(kinds, at - sag))
+    }
+
+    invariant every at, kind in kinds { kind != :float or distances[at] == 0 }
+    invariant every at, sag in distances {
+      every ahead in 0..at { at >= place or kinds[ahead] != :float or sag <= at - ahead }
+    }
+
     distances[place] = min(distances[place], distances[place - 1] + 1)
   }
 
   for place in reverse 1..kinds.size {
+    invariant every at, sag in distances { leads_to_float(kinds, at, sag) }
+    invariant every at, sag in distances {
+      every other, kind in kinds {
+        kind != :float or (at < other and at < place - 1) or sag <= (at - other).abs()
+      }
+    }
+
     distances[place - 1] = min(distances[place - 1], distances[place] + 1)
   }
 

@@ -166,7 +166,7 @@ fn Dive.bud(edit self) {
 fn Dive.fish(edit self) {
   claim @colony.members.size == old @colony.members.size
   claim every place, sag in old @sags() {
-    beat.has_fished(old self, self, place, body.layer_reached(sag))
+    beat.has_fished(old self, self, place, beat.layer_fished(sag))
   }
 
   claim every index, prey in old @water.meters {
@@ -177,7 +177,7 @@ fn Dive.fish(edit self) {
   for place, sag in sags {
     invariant @colony.members.size == sags.size
     invariant every done in 0..place {
-      beat.has_fished(old self, self, done, body.layer_reached(sags[done]))
+      beat.has_fished(old self, self, done, beat.layer_fished(sags[done]))
     }
 
     invariant every later in place..sags.size {

@@ -61,13 +61,13 @@ pub proof fn catches_last_the_beat(beat: Beat, drifted: Dive, fished: Dive, sags
   require drifted.colony.members == beat.before.colony.members and drifted.sea == beat.before.sea
   require every place in 0..meters_behind { drifted.water.below(place) == beat.prey_brought(place) }
   require sags.size == beat.places()
-  require every place, sag in sags { has_fished(drifted, fished, place, body.layer_reached(sag)) }
+  require every place, sag in sags { has_fished(drifted, fished, place, layer_fished(sag)) }
   require beat.keeps_catches(fished.colony.members)
   require beat.after.water.meters == fished.water.meters
   claim beat.turns_prey_into_food(sags)
 
   prove every place, sag in sags { beat.fishes(place, sag) } by {
     prove drifted.water.below(place) == beat.prey_brought(place)
-    prove has_fished(drifted, fished, place, body.layer_reached(sag))
+    prove has_fished(drifted, fished, place, layer_fished(sag))
   }
 }
