@@ -11,6 +11,16 @@ pub Logbook is Json
 
 // An order has one entry for each sea, since it always has the same fate there.
 pub fn Logbook.record(edit self, entry: Entry) {
+  claim @entries.count(it => it.sea == entry.sea and it.order == entry.order) == 1
+  claim @entries.has(entry)
+
+  // No other dive is forgotten or made up.
+  claim every other in old @entries {
+    (other.sea == entry.sea and other.order == entry.order) or @entries.has(other)
+  }
+
+  claim every other in @entries { other == entry or (old @entries).has(other) }
+
   @entries.retain(other => other.sea != entry.sea or other.order != entry.order)
   @entries.push(entry)
 }
@@ -20,5 +30,13 @@ pub fn Logbook.entries_in(self, sea: Sea) -> List<Entry> {
 }
 
 pub fn Logbook.longest_in(self, sea: Sea) -> Int? {
+  claim every entry in @entries {
+    entry.sea != sea or (result is some(meters) and entry.meters <= meters)
+  }
+
+  claim if result is some(meters) {
+    any entry in @entries { entry.sea == sea and entry.meters == meters }
+  }
+
   @entries_in(sea).map(entry => entry.meters).max()
 }

@@ -60,3 +60,17 @@ test "a colony that's just as long as Calypso hasn't outgrown it" {
   tab.click("Logbook")
   expect tab.texts(css(".meters")) == ["42 m"] and tab.count(css(".won")) == 2
 }
+
+test "one order has its own entry and record in each sea" {
+  tab = open_game("/?order=SSFFSS")
+  dive_to_the_end(tab)
+  tab.click("Ningaloo Deep")
+  dive_to_the_end(tab)
+  tab.reload()
+  tab.click("Logbook")
+  for (sea, meters) in [("Ningaloo Deep", 93), ("Monterey Canyon", 42)] {
+    tab.click(sea)
+    expect tab.texts(css(".meters")) == ["{meters} m"]
+    expect tab.is_visible("Your record here is {meters} m.")
+  }
+}
