@@ -35,26 +35,41 @@ test "prey in a layer that no tentacle reaches all drifts past" {
   expect dive.haul(:deep).caught > dive.haul(:deep).missed
 }
 
-fn prey_between(water: Water, from: Int, to: Int) -> Int {
+fn prey_between(water: Water, layer: Layer, from: Int, to: Int) -> Int {
   var count = 0
-  for place in from..to { count += water.prey_at(place).size }
+  for place in from..to { count += water.prey_at(place).count(it => it == layer) }
   count
+}
+
+fn expect_each_animal_counted_once(sea: Sea, order: Order) {
+  var dive = Dive(sea, order)
+  var arrived = List<Layer>(), farthest_touched = founders.size
+  while not dive.is_over() {
+    meters_before = dive.water.drifted / 100
+    dive.step()
+    if dive.water.drifted / 100 > meters_before { arrived.extend(dive.water.prey_at(0)) }
+    farthest_touched = max(farthest_touched, dive.colony.meters() - dive.water.drifted / 100)
+    expect Layer.all.all(layer => dive.haul(layer).missed >= 0)
+  }
+
+  for layer in Layer.all {
+    met = arrived.count(it => it == layer) + prey_between(Water(sea), layer, 0, farthest_touched)
+    counted = dive.haul(layer).caught + dive.haul(layer).missed
+    expect met == counted + prey_between(dive.water, layer, 0, dive.colony.meters())
+  }
 }
 
 // A bud can overtake prey that has only just passed the tail.
 test "each animal that the colony meets is caught, gone or still below it, and only once" {
-  var dive = Dive(each(Sea.monterey, Sea.ningaloo), order_of(each("SFO", "F", "SSOFFF")))
-  var arrived = 0, farthest_touched = founders.size
-  while not dive.is_over() {
-    meters_before = dive.water.drifted / 100
-    dive.step()
-    if dive.water.drifted / 100 > meters_before { arrived += dive.water.prey_at(0).size }
-    farthest_touched = max(farthest_touched, dive.colony.meters() - dive.water.drifted / 100)
-  }
+  expect_each_animal_counted_once(
+    each(Sea.monterey, Sea.ningaloo),
+    order_of(each("SFO", "F", "SSOFFF")),
+  )
+}
 
-  met = arrived + prey_between(Water(dive.sea), 0, farthest_touched)
-  counted = Layer.all.sum(layer => dive.haul(layer).caught + dive.haul(layer).missed)
-  expect met == counted + prey_between(dive.water, 0, dive.colony.meters())
+test "any dive counts each animal once, in its own layer" (sea: Sea, order: Order) {
+  set_time_limit(120s)
+  expect_each_animal_counted_once(sea, order)
 }
 
 test "skipping to the break gives the same dive as watching it" (
