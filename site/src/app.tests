@@ -97,3 +97,19 @@ test "clicking about at random never breaks the page" {
   set_time_limit(120s)
   open_game().run_random_steps(60)
 }
+
+// The survey runs natively, so this tries its extremes on the code that the browser runs.
+test "the longest colony in each sea, and the last to break, can be skipped to the break" {
+  set_time_limit(120s)
+  (address, length) = each(
+    ("/?sea=monterey&order=SSFOFFSSSF", "92 m"),
+    ("/?sea=gulf&order=OFFFFOOFO", "92 m"),
+    ("/?sea=ningaloo&order=SSSFFSOSSF", "97 m"),
+    ("/?sea=ningaloo&order=SFOOOOOSOS", "15 m"),
+  )
+  tab = open_game(address)
+  tab.click("Release")
+  wait(1s)
+  tab.click("Skip to the break")
+  expect headline(tab) == length and tab.is_visible("The stem has broken.")
+}
