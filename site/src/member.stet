@@ -24,7 +24,7 @@ pub data Member {
 }
 
 // Whether the member's store is just what came in less what went out.
-pub fn Member.is_balanced(self) -> Bool {
+pub spec fn Member.is_balanced(self) -> Bool {
   @store >= 0
     and @eaten >= 0
     and @spent_on_bud >= 0
