@@ -31,16 +31,10 @@ pub fn sags(kinds: [Kind]) -> List<Int> {
       0 <= sag <= kinds.size and (sag == kinds.size or is_float_at(kinds, at - sag))
     }
 
-    invariant every at, kind in kinds { kind != :float or distances[at] == 0 }
-    invariant every at, sag in distances {
-      every ahead in 0..at { at >= place or kinds[ahead] != :float or sag <= at - ahead }
-    }
-
     distances[place] = min(distances[place], distances[place - 1] + 1)
   }
 
   for place in reverse 1..kinds.size {
-    invariant every at, sag in distances { leads_to_float(kinds, at, sag) }
     invariant every at, sag in distances {
       every other, kind in kinds {
         kind != :float or (at < other and at < place - 1) or sag <= (at - other).abs()

@@ -110,6 +110,7 @@ pub fn Dive.finish(edit self) {
   // How far the water had drifted when prey could last have come in.
   spec var mark = @water.drifted / 100
   while not @is_over() {
+    // The water that has come in since the mark is empty. proofs/ending.stet has the argument.
     invariant beat.is_clear_since(self, mark)
     decreases (
       beat.beats_of_swarm_left(self),

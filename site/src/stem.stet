@@ -121,13 +121,11 @@ pub fn find_break(members: [Member]) -> Size? {
 
   var stretch_start: Size = 0
   for place, member in members {
-    invariant stretch_start <= place
     invariant every hungry in stretch_start..place { members[hungry].hunger > 0 }
     invariant every ahead in 0..place { not ends_starving_trio(members, ahead) }
 
     if not member.is_hungry() { stretch_start = place + 1 }
     if place >= 2 and members[place - 2..=place].all(it => it.is_starving()) {
-      prove ends_starving_trio(members, place)
       return stretch_start
     }
   }

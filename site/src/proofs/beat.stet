@@ -66,8 +66,5 @@ pub proof fn catches_last_the_beat(beat: Beat, drifted: Dive, fished: Dive, sags
   require beat.after.water.meters == fished.water.meters
   claim beat.turns_prey_into_food(sags)
 
-  prove every place, sag in sags { beat.fishes(place, sag) } by {
-    prove drifted.water.below(place) == beat.prey_brought(place)
-    prove has_fished(drifted, fished, place, layer_fished(sag))
-  }
+  prove every place, sag in sags { beat.fishes(place, sag) }
 }

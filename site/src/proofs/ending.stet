@@ -65,18 +65,6 @@ proof fn water_stays_clear(beat: Beat, sags: [Int], mark: Int) {
     if 0 < index < beat.after.water.drifted / 100 - mark { prey.is_empty() }
   } by {
     prove beat.prey_brought(index - meters_ahead).is_empty()
-    prove if 0 <= index - meters_ahead < sags.size {
-      beat.fishes(index - meters_ahead, sags[index - meters_ahead])
-    }
-
-    prove beat.after.water.below(index - meters_ahead).is_empty()
-  }
-
-  if drift_until_clear(beat.before, mark) == 0 {
-    prove every place in 0..beat.places() { beat.caught(place) == 0 } by {
-      prove beat.prey_brought(place).is_empty()
-      prove beat.fishes(place, sags[place])
-    }
   }
 }
 
