@@ -53,6 +53,7 @@ pub fn Dive.sags(self) -> List<Int> { body.sags(@colony.members.map(member => me
 
 pub fn Dive.haul(self, layer: Layer) -> Haul { @hauls[Int(layer)] }
 
+// beat.stet spells out the rules that this claims.
 pub fn Dive.step(edit self) {
   spec runs = not old @is_over()
   spec waited = old @beat + 1 - old @last_bud_beat

@@ -2,7 +2,8 @@
 import random
 import ./sea { Layer, Sea, richness, swarm_at, swarm_ends_at }
 
-// How much water is followed, in meters ahead of the head and in all. No order reaches 100 m.
+// How much water is followed, in meters ahead of the head and in all. No order reaches 100 m, as
+// slow/survey.sh shows by running every one.
 pub const meters_ahead = 8
 const meters_followed = 200
 pub const meters_behind = meters_followed - meters_ahead
