@@ -17,13 +17,17 @@ spec fn leads_to_float(kinds: [Kind], place: Int, sag: Int) -> Bool {
     and (sag == kinds.size or is_float_at(kinds, place - sag) or is_float_at(kinds, place + sag))
 }
 
+// Each sag leads to a float, and no float is nearer.
+pub spec fn are_sags_of(kinds: [Kind], distances: [Int]) -> Bool {
+  distances.size == kinds.size and every place, sag in distances {
+    leads_to_float(kinds, place, sag)
+      and every other, kind in kinds { kind != :float or sag <= (place - other).abs() }
+  }
+}
+
 // How far each member is from the nearest float, which is how far the stem sags there.
 pub fn sags(kinds: [Kind]) -> List<Int> {
-  claim result.size == kinds.size
-  claim every place, sag in result { leads_to_float(kinds, place, sag) }
-  claim every place, sag in result {
-    every other, kind in kinds { kind != :float or sag <= (place - other).abs() }
-  }
+  claim are_sags_of(kinds, result)
 
   var distances = kinds.map(kind => if kind == :float { 0 } else { kinds.size })
   for place in 1..kinds.size {

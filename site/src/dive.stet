@@ -39,7 +39,11 @@ pub fn Dive.new(sea: Sea, order: Order) -> Dive {
   Dive { sea, colony: Colony(order), water: Water(sea) }
 }
 
-pub fn Dive.is_over(self) -> Bool { @colony.is_broken() }
+pub fn Dive.is_over(self) -> Bool {
+  claim result == (@colony.break_at is not none)
+
+  @colony.is_broken()
+}
 
 pub fn Dive.condition(self) -> Condition {
   if @is_over() { return :broken }
@@ -49,7 +53,11 @@ pub fn Dive.condition(self) -> Condition {
 
 pub fn Dive.speed(self) -> Speed { body.speed(@colony.members, @sea) }
 
-pub fn Dive.sags(self) -> List<Int> { body.sags(@colony.members.map(member => member.kind)) }
+pub fn Dive.sags(self) -> List<Int> {
+  claim body.are_sags_of(@colony.members.map(member => member.kind), result)
+
+  body.sags(@colony.members.map(member => member.kind))
+}
 
 pub fn Dive.haul(self, layer: Layer) -> Haul { @hauls[Int(layer)] }
 
@@ -76,7 +84,7 @@ pub fn Dive.step(edit self) {
   }
 
   claim @last_bud_beat
-    == if @colony.meters() > old @colony.meters() { @beat } else { old @last_bud_beat }
+    == if @colony.members.size > old @colony.members.size { @beat } else { old @last_bud_beat }
 
   // No beat ends with a starving stretch unbroken, or with a break anywhere else.
   claim stem.breaks_at(@colony.members, @colony.break_at)
