@@ -1,4 +1,4 @@
-import test_tabs { css, wait }
+import test_tabs { becomes_true, css, wait }
 import ../helpers { open_game, shown_order, write_order }
 
 with test_tabs
@@ -56,4 +56,17 @@ test "the lit member is the one that buds next" {
     wait(1s)
     expect tab.is_visible(length) and tab.texts(css(".bead[aria-current=true]")) == [next]
   }
+}
+
+test "a click on Call it back that comes just after the break doesn't clear the order" {
+  tab = open_game("/?sea=ningaloo&order=FO")
+  tab.resize(900, 700)
+  tab.click("Release")
+  tab.click("Fast")
+  tab.hover("Call it back")
+  expect becomes_true(10s, () => tab.is_visible("The stem has broken."))
+  tab.pointer_down()
+  tab.pointer_up()
+  wait(1s)
+  expect shown_order(tab) == "Feeder Float" and tab.is_visible("The stem has broken.")
 }
