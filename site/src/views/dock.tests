@@ -1,4 +1,4 @@
-import test_tabs { becomes_true, css, wait }
+import test_tabs { BoundingBox, BrowserTab, becomes_true, css, wait }
 import ../helpers { open_game, shown_order, write_order }
 
 with test_tabs
@@ -69,4 +69,29 @@ test "a click on Call it back that comes just after the break doesn't clear the 
   tab.pointer_up()
   wait(1s)
   expect shown_order(tab) == "Feeder Float" and tab.is_visible("The stem has broken.")
+}
+
+fn boxes_at(tab: BrowserTab, width: Int, selector: Str) -> List<BoundingBox> {
+  tab.resize(width, 1100)
+  tab.bounding_boxes(css(selector))
+}
+
+// The break comes unannounced, so any click that's meant for the dive may land after it.
+test "at any width, no button that changes the order takes the place of one of the dive's" {
+  set_time_limit(180s)
+  widths = [320, 360, 390, 430, 500, 600, 700, 800, 900, 1024, 1100, 1200, 1280, 1920]
+  tab = open_game(each("/?order=F", "/?order=SSFOFFSSS"))
+  editing = widths.map(width => boxes_at(tab, width, ".dock button:not(.primary)"))
+  releasing = widths.map(width => boxes_at(tab, width, ".dock .primary")[0])
+  tab.click("Release")
+  tab.click("Pause")
+  var unsafe_widths = Set<Int>()
+  for index, width in widths {
+    for box in boxes_at(tab, width, ".dock button:enabled") {
+      releases_again = box != tab.bounding_box("Resume") and box.overlaps(releasing[index])
+      if releases_again or editing[index].any(it => it.overlaps(box)) { unsafe_widths.add(width) }
+    }
+  }
+
+  expect unsafe_widths == Set<Int>()
 }
