@@ -6,7 +6,7 @@
   outline: none;
 }
 
-header, footer, .beads {
+header, footer, .beads, .helm, .dive-buttons {
   display: flex;
   flex-wrap: wrap;
   gap: 0.4rem;
@@ -84,13 +84,11 @@ p { color: var(--muted-foreground) }
 
 .primary {
   min-width: 9rem;
-  margin-inline-start: auto;
   font-weight: 600;
 }
 
-/* The dive's buttons keep to the far side, so a click that comes just after the break adds nothing. */
-footer:has(.fast) { justify-content: end }
-.fast ~ .primary { margin-inline-start: 0 }
+.helm { margin-inline-start: auto }
+.idle { visibility: hidden }
 
 .fast[aria-pressed="true"] {
   background: var(--food);
@@ -115,5 +113,6 @@ footer:has(.fast) { justify-content: end }
     padding-inline: 0.5rem;
   }
 
-  .primary { width: 100% }
+  .helm, .dive-buttons, .primary { width: 100% }
+  .dive-buttons { order: 1 }
 }

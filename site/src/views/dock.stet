@@ -12,9 +12,16 @@ pub view Dock() {
       <p>{@hint}</p>
     </header>
     if game.is_diving { <BuddingOrder/> } else { <Editor/> }
+    // Each button keeps its own place, so a click that comes just after the break changes no order.
     <footer>
-      if game.is_diving { <DiveButtons/> } else { <AddButtons/> }
-      <MainButton/>
+      <AddButtons/>
+      <div class="helm">
+        // The key replaces these as they're hidden, so that the dock takes over the focus.
+        <div class="dive-buttons" class.idle={not game.is_diving} key={game.is_diving}>
+          <DiveButtons/>
+        </div>
+        <MainButton/>
+      </div>
     </footer>
   </section>
 }
@@ -87,7 +94,11 @@ view AddButtons() {
       <Icon name={icons.plus}/>{kind.label}
     </button>
   }
-  <button class="ghost" disabled={game.beads.is_empty()} on.click={game.rewrite([])}>
+  <button
+    class="ghost"
+    disabled={game.is_diving or game.beads.is_empty()}
+    on.click={game.rewrite([])}
+  >
     "Clear"
   </button>
 }

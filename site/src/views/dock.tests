@@ -33,10 +33,12 @@ test "the order and the sea are fixed until the colony is called back" {
   tab.click("Release")
   expect tab.texts(css(".bead[aria-current=true]")) == ["Swimmer"]
   expect tab.is_disabled("Gulf Stream")
-  expect not tab.is_visible("Add float") and not tab.is_visible("Remove float 3")
+  expect tab.is_disabled("Add float") and tab.is_disabled("Clear")
+  expect not tab.is_visible("Remove float 3")
   tab.click("Call it back")
   expect tab.is_enabled("Gulf Stream")
-  expect tab.is_visible("Add float") and tab.is_visible("Remove float 3")
+  expect tab.is_enabled("Add float") and tab.is_visible("Remove float 3")
+  expect not tab.is_visible("Call it back") and tab.is_focused(css(".dock"))
 }
 
 test "a pause doesn't carry over to the next dive" {
