@@ -113,3 +113,11 @@ test "the longest colony in each sea, and the last to break, can be skipped to t
   tab.click("Skip to the break")
   expect headline(tab) == length and tab.is_visible("The stem has broken.")
 }
+
+test "an order that hasn't been released is still there after a reload, in its sea" {
+  tab = open_game()
+  tab.click("Gulf Stream")
+  write_order(tab, "OFFS")
+  tab.reload()
+  expect shown_order(tab) == "Float Feeder Feeder Swimmer" and headline(tab) == "Gulf Stream"
+}
