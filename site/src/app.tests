@@ -1,6 +1,9 @@
+import json
 import test_tabs { BrowserTab, becomes_true, css, wait }
 import ./dive { Dive }
 import ./helpers { dive_to_the_end, finished_dive, open_game, order_of, shown_order, write_order }
+import ./logbook { Entry, Logbook }
+import ./order { Kind }
 
 with test_tabs
 
@@ -120,4 +123,34 @@ test "an order that hasn't been released is still there after a reload, in its s
   write_order(tab, "OFFS")
   tab.reload()
   expect shown_order(tab) == "Float Feeder Feeder Swimmer" and headline(tab) == "Gulf Stream"
+}
+
+type Edit = choose(Sea) | add(Kind) | remove_first | move_first | use_logged | reload
+type Edits = List<Edit> where it.size <= 4
+
+test "a reload loses none of the player's edits" (edits: Edits) {
+  set_time_limit(120s)
+  tab = open_game("/?sea=gulf&order=OFFSO")
+  entries = Sea.all.map(sea => Entry { sea, order: order_of("SSFFO"), meters: 20 })
+  tab.store(:local, "logbook", json.encode(Logbook { entries }))
+  tab.click("Logbook")
+  for step in edits + [:reload] {
+    match step {
+      :choose(sea) => tab.click(sea.label)
+      :add(kind) => tab.click("Add {kind.name}")
+      :remove_first => tab.click(css(".sortable-row:first-child .remove"))
+      :move_first => {
+        tab.focus(css(".sortable-row:first-child .sortable-handle"))
+        for name in ["space", "right", "space"] { tab.press(name) }
+      }
+      :use_logged => tab.click("Use SSFFO")
+      :reload => {
+        written = (headline(tab), shown_order(tab))
+        tab.reload()
+        expect (headline(tab), shown_order(tab)) == written
+      }
+    }
+
+    wait(1s)
+  }
 }
