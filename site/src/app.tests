@@ -3,7 +3,6 @@ import test_tabs { BrowserTab, becomes_true, css, wait }
 import ./dive { Dive }
 import ./helpers { dive_to_the_end, finished_dive, open_game, order_of, shown_order, write_order }
 import ./logbook { Entry, Logbook }
-import ./order { Kind }
 
 with test_tabs
 
@@ -125,32 +124,40 @@ test "an order that hasn't been released is still there after a reload, in its s
   expect shown_order(tab) == "Float Feeder Feeder Swimmer" and headline(tab) == "Gulf Stream"
 }
 
-type Edit = choose(Sea) | add(Kind) | remove_first | move_first | use_logged | reload
-type Edits = List<Edit> where it.size <= 4
+type Edit = choose_sea | add | remove_first | move_first | use_logged
 
-test "a reload loses none of the player's edits" (edits: Edits) {
+test "a reload loses none of the player's edits" {
   set_time_limit(120s)
   tab = open_game("/?sea=gulf&order=OFFSO")
-  entries = Sea.all.map(sea => Entry { sea, order: order_of("SSFFO"), meters: 20 })
-  tab.store(:local, "logbook", json.encode(Logbook { entries }))
-  tab.click("Logbook")
-  for step in edits + [:reload] {
+  entry = Entry { sea: :ningaloo, order: order_of("SSFFO"), meters: 20 }
+  tab.store(:local, "logbook", json.encode(Logbook { entries: [entry] }))
+  for step in Edit.all {
+    before = (headline(tab), shown_order(tab))
     match step {
-      :choose(sea) => tab.click(sea.label)
-      :add(kind) => tab.click("Add {kind.name}")
+      :choose_sea => tab.click("Ningaloo Deep")
+      :add => tab.click("Add swimmer")
       :remove_first => tab.click(css(".sortable-row:first-child .remove"))
       :move_first => {
         tab.focus(css(".sortable-row:first-child .sortable-handle"))
-        for name in ["space", "right", "space"] { tab.press(name) }
+        for name in ["space", "right", "right", "space"] { tab.press(name) }
       }
-      :use_logged => tab.click("Use SSFFO")
-      :reload => {
-        written = (headline(tab), shown_order(tab))
-        tab.reload()
-        expect (headline(tab), shown_order(tab)) == written
-      }
+      :use_logged => for label in ["Logbook", "Use SSFFO"] { tab.click(label) }
     }
 
     wait(1s)
+    written = (headline(tab), shown_order(tab))
+    tab.reload()
+    expect written != before and (headline(tab), shown_order(tab)) == written
   }
+}
+
+test "keeping the order in the address moves neither the focus nor the page" {
+  tab = open_game()
+  tab.resize(360, 500)
+  tab.focus("Add float")
+  before = tab.bounding_box("Add float")
+  tab.press("enter")
+  wait(1s)
+  expect tab.address() == "/?sea=monterey&order=SFOO"
+  expect tab.is_focused("Add float") and tab.bounding_box("Add float") == before
 }

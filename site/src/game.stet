@@ -2,7 +2,7 @@
 import storage
 import extra/sortable
 import ./dive { Condition, Dive }
-import ./link { linked_order, linked_sea }
+import ./link { linked_order, linked_sea, put_in_address }
 import ./logbook { Entry, Logbook }
 import ./order { Kind, Order, longest_order }
 import ./sea { Sea }
@@ -96,6 +96,13 @@ fn log_if_over() {
     entry = Entry { sea: dive.sea, order: dive.colony.order, meters: dive.colony.meters() }
     @saved_logbook.change(it => it.record(entry))
   }
+}
+
+// The page starts from its address, so this keeps each tab's own sea and order through a reload.
+task keep_address {
+  restart on @sea, @beads
+
+  put_in_address(@sea, @beads.map(bead => bead.kind))
 }
 
 task keep_time {
