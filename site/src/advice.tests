@@ -21,3 +21,15 @@ test "each piece of advice is given where taking it helps" {
   expect advise(dive) == advice
   expect finished_dive(sea, after).colony.meters() > dive.colony.meters()
 }
+
+test "a colony that stops growing partway through a gap is told of the members that it had" {
+  dive = finished_dive(:gulf, "SSSSFFO")
+  expect dive.colony.meters() == 7 and advise(dive) == :close_gap(3)
+}
+
+// Later repeats of this feeder have a float ahead of them, but the first has only the founders.
+test "a layer that only the order's first turn fishes isn't called unfished" {
+  dive = finished_dive(:gulf, "FSO")
+  expect body.layer_reached(dive.sags()[4]) == :middle
+  expect advise(dive) == :fish_more(:middle)
+}
