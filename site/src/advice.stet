@@ -1,7 +1,9 @@
-// Suggests what to try after a dive. These are rules of thumb, and not promises.
+// Suggests what to try after a dive. The suggestions are rules of thumb, but the facts that they
+// rest on have to be true.
 import ./body
 import ./dive { Dive }
-import ./order { Order }
+import ./member { Member }
+import ./order { Order, founders, kind_at }
 import ./sea { Layer }
 
 pub type Advice =
@@ -21,7 +23,31 @@ const wasted_percent = 15
 // In centimeters a beat.
 const brisk_speed = 55
 
+spec fn has_gap(members: [Member], size: Int) -> Bool {
+  any end in size..=members.size {
+    size >= 0 and every place in end - size..end { members[place].kind != :feeder }
+  }
+}
+
+// The layer that a feeder at `place` fishes, once the members behind it have budded.
+spec fn layer_below(order: Order, place: Size) -> Layer {
+  if kind_at(order, place - 1) == :float or kind_at(order, place + 1) == :float { return :upper }
+  if kind_at(order, place - 2) == :float or kind_at(order, place + 2) == :float { return :middle }
+  :deep
+}
+
 pub fn advise(dive: Dive) -> Advice {
+  spec written = dive.colony.order
+  claim (result is :add_feeder) == not written.has(:feeder)
+  claim if result is :close_gap(size) { has_gap(dive.colony.members, size) }
+
+  // Every later turn of the order hangs as the second does.
+  claim if result is :reach(layer) {
+    every place in founders.size..founders.size + 2 * written.size {
+      kind_at(written, place) != :feeder or layer_below(written, place) != layer
+    }
+  }
+
   order = dive.colony.order
   if not order.has(:feeder) { return :add_feeder }
   wasted = wasted_layers(dive)
