@@ -2,8 +2,7 @@
 // rest on have to be true.
 import ./body
 import ./dive { Dive }
-import ./member { Member }
-import ./order { Order, founders, kind_at }
+import ./order { Kind, Order, founders, kind_at }
 import ./sea { Layer }
 
 pub type Advice =
@@ -23,9 +22,9 @@ const wasted_percent = 15
 // In centimeters a beat.
 const brisk_speed = 55
 
-spec fn has_gap(members: [Member], size: Int) -> Bool {
-  any end in size..=members.size {
-    size >= 0 and every place in end - size..end { members[place].kind != :feeder }
+spec fn has_gap(kinds: [Kind], size: Int) -> Bool {
+  any end in size..=kinds.size {
+    size >= 0 and every place in end - size..end { kinds[place] != :feeder }
   }
 }
 
@@ -39,7 +38,7 @@ spec fn layer_below(order: Order, place: Size) -> Layer {
 pub fn advise(dive: Dive) -> Advice {
   spec written = dive.colony.order
   claim (result is :add_feeder) == not written.has(:feeder)
-  claim if result is :close_gap(size) { has_gap(dive.colony.members, size) }
+  claim if result is :close_gap(size) { has_gap(dive.colony.members.map(it => it.kind), size) }
 
   // Every later turn of the order hangs as the second does.
   claim if result is :reach(layer) {
@@ -53,7 +52,11 @@ pub fn advise(dive: Dive) -> Advice {
   wasted = wasted_layers(dive)
   fished = layers_fished(order)
   if wasted.first_where(layer => not fished.has(layer)) is some(layer) { return :reach(layer) }
-  if longest_gap(order) >= long_gap { return :close_gap(longest_gap(order)) }
+  if longest_gap(order + order) >= long_gap {
+    // The colony may have stopped growing before it had the whole of that gap.
+    return :close_gap(longest_gap(dive.colony.members.map(member => member.kind)))
+  }
+
   if wasted.first() is some(layer) { return :fish_more(layer) }
   if dive.water.drifted < brisk_speed * dive.beat { :swim_faster } else { :fine_tune }
 }
@@ -65,20 +68,31 @@ fn wasted_layers(dive: Dive) -> List<Layer> {
   wasted.sorted_by(layer => -dive.haul(layer).missed)
 }
 
-// This looks at the middle of three repeats, since the nearest float may be in the next one.
+// The first turn hangs from the founders, and the rest from the turn before. The nearest float may
+// also be in the next turn, so this lays out three to look at two.
 fn layers_fished(order: Order) -> List<Layer> {
+  claim every place in founders.size..founders.size + 2 * order.size {
+    kind_at(order, place) != :feeder or result.has(layer_below(order, place))
+  }
+
+  kinds = List.filled_by(founders.size + 3 * order.size, place => kind_at(order, place))
+  sags = body.sags(kinds)
   var layers = List<Layer>()
-  sags = body.sags(order + order + order)
-  for turn, kind in order {
-    if kind == :feeder { layers.push(body.layer_reached(sags[order.size + turn])) }
+  for place in founders.size..founders.size + 2 * order.size {
+    if kinds[place] == :feeder { layers.push(body.layer_reached(sags[place])) }
   }
 
   layers
 }
 
-fn longest_gap(order: Order) -> Int {
+fn longest_gap(kinds: [Kind]) -> Int {
+  claim has_gap(kinds, result)
+
   var longest = 0, run = 0
-  for kind in order + order {
+  for at, kind in kinds {
+    invariant 0 <= run <= at and every place in at - run..at { kinds[place] != :feeder }
+    invariant has_gap(kinds, longest)
+
     run = if kind == :feeder { 0 } else { run + 1 }
     longest = max(longest, run)
   }

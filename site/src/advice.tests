@@ -2,9 +2,11 @@ import ./helpers { finished_dive, order_of }
 import ./sea { Sea }
 
 test "the layers and the gaps are counted across repeats" {
-  expect layers_fished(order_of("OFFFSF")) == [:upper, :middle, :deep, :upper]
-  expect layers_fished(order_of("F")) == [:deep]
-  expect longest_gap(order_of("SSFFOSO")) == 5
+  turn: List<Layer> = [:upper, :middle, :deep, :upper]
+  expect layers_fished(order_of("OFFFSF")) == turn + turn
+  expect layers_fished(order_of("F")) == [:deep, :deep]
+  expect layers_fished(order_of("FSO")) == [:middle, :upper]
+  expect longest_gap(order_of("SSFFOSO") + order_of("SSFFOSO")) == 5
 }
 
 test "each piece of advice is given where taking it helps" {
