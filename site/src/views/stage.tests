@@ -129,3 +129,12 @@ test "the preview hangs each tentacle in the layer that the guide says" {
     for layer in 0..3 { expect has_lure(tab, place, layer) == (layer == reached) }
   }
 }
+
+test "a resting pointer shows the member that's under it once the camera has pulled back" {
+  set_time_limit(120s)
+  tab = open_game()
+  dive_to_the_end(tab)
+  tab.point_at(css("#sea"), x_after_break(tab, 17.5, 32), 150.0)
+  wait(5s)
+  expect tab.texts(css(".inspector h3")) == ["Feeder at 18 m fed"]
+}
