@@ -138,3 +138,30 @@ test "a resting pointer shows the member that's under it once the camera has pul
   wait(5s)
   expect tab.texts(css(".inspector h3")) == ["Feeder at 18 m fed"]
 }
+
+type ViewChange = growth | the_break | resize | new_dive
+
+test "whatever changes the view, a resting pointer shows just what a moving one would" {
+  set_time_limit(120s)
+  tab = open_game()
+  tab.click("Release")
+  (x, y) = (150.0, each(190.0, 400.0))
+  for change in ViewChange.all {
+    tab.point_at(css("#sea"), x, y)
+    match change {
+      :growth => {
+        wait(8s)
+        tab.press_in("Pause", "enter")
+      }
+      :the_break => tab.press_in("Skip to the break", "enter")
+      :resize => tab.resize(1900, 800)
+      :new_dive => for label in ["Release", "Pause"] { tab.press_in(label, "enter") }
+    }
+
+    wait(4s)
+    shown = tab.texts(css(".inspector h3"))
+    tab.point_at(css("#sea"), x, y + 1.0)
+    expect tab.texts(css(".inspector h3")) == shown
+    if y == 190.0 { expect shown.size == 1 }
+  }
+}
