@@ -30,26 +30,32 @@ live preview: List<Member> = match game.order {
 // The camera that the latest frame was drawn with.
 var latest_camera: Camera? = none
 
-// Where the player is looking, in meters from the head.
-var gaze: F64? = none
+// Where the player is looking. The camera moves under a resting pointer, so that's kept as a point
+// on the canvas, whose `depth` is a share of the way down.
+type Gaze = away | pointer(x: F64, depth: F64) | member(place: Int)
 
-live inspected: Int? = member_at(@gaze)
+var gaze = Gaze.away
+
+// During a dive the lens only comes up near the stem, so a resting pointer doesn't bend the view.
+live gaze_meters: F64? = match @gaze {
+  :pointer(x, depth) if not game.is_diving or 0.2 < depth < 0.52 => @latest_camera?.meters_at(x)
+  :member(place) => F64(place) + 0.5
+  else => none
+}
+
+live inspected: Int? = member_at(@gaze_meters)
 
 fn member_at(meters: F64?) -> Int? {
   place = try (try meters).floor().to_int()
   if 0 <= place < try game.shown_dive?.colony.meters() { place } else { none }
 }
 
-// During a dive the lens only comes up near the stem, so a resting pointer doesn't bend the view.
-fn look_at(event: PointerEvent) {
-  is_near = not game.is_diving or 0.2 < event.y / event.height < 0.52
-  @gaze = if is_near { @latest_camera?.meters_at(event.x) } else { none }
-}
+fn look_at(event: PointerEvent) { @gaze = :pointer(event.x, event.y / event.height) }
 
 fn look_along(step: Int) {
   length = game.shown_dive?.colony.meters() else return
   place = @inspected.map(it => it + step) else 0
-  @gaze = F64(place.clamp(0, length - 1)) + 0.5
+  @gaze = :member(place.clamp(0, length - 1))
 }
 
 pub view Stage() {
@@ -62,11 +68,11 @@ pub view Stage() {
       on.mount={await animate(element)}
       on.pointerdown={look_at(event)}
       on.pointermove={look_at(event)}
-      on.pointerleave={@gaze = none}
+      on.pointerleave={@gaze = :away}
       on.keydown.left.prevent={look_along(-1)}
       on.keydown.right.prevent={look_along(1)}
-      on.keydown.escape={@gaze = none}
-      on.blur={@gaze = none}
+      on.keydown.escape={@gaze = :away}
+      on.blur={@gaze = :away}
     ></canvas>
     <Gauges/>
     <div aria-live={if game.is_diving { "off" } else { "polite" }}>
@@ -101,7 +107,7 @@ fn advance(edit scene: Scene, seconds: F64) {
   is_still =
     (game.is_diving and game.is_paused) or Window.matches_media("(prefers-reduced-motion: reduce)")
   if not is_still { scene.seconds += seconds }
-  scene.aim_lens(if @inspected is none { none } else { @gaze }, seconds)
+  scene.aim_lens(if @inspected is none { none } else { @gaze_meters }, seconds)
   dive = game.shown_dive else {
     scene.seconds_since_break = 0.0
     scene.follow(@preview, seconds)
