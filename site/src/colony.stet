@@ -20,7 +20,12 @@ pub type Colony {
   claim every place, member in @members { member.kind == kind_at(@order, place) }
   // No member makes, destroys or owes food.
   claim every member in @members { member.is_balanced() }
+  claim every member in @members { member.kind == :feeder or member.caught == 0 }
   claim every member in @members { 0 <= member.hunger <= patience }
+  // Each member behind the founders was paid for by the one ahead of it, and nobody else has paid.
+  claim every place, member in @members {
+    member.spent_on_bud == if founders.size <= place + 1 < @members.size { bud_cost } else { 0 }
+  }
   // What a member has passed on, its neighbor has taken, and nothing leaks from either end.
   claim every place in 1..@members.size {
     @members[place].taken_from_ahead == @members[place - 1].passed_behind
@@ -40,8 +45,21 @@ pub fn Colony.new(order: Order) -> Colony {
   Colony { order, members: founders.map(kind => Member { kind }) }
 }
 
-// Each member is a meter long.
-pub fn Colony.meters(self) -> Size { @members.size }
+// Each member is a meter long. This is the score, so it counts a broken piece too.
+pub fn Colony.meters(self) -> Size {
+  claim (result - founders.size) * bud_cost == @members.sum(member => member.spent_on_bud)
+
+  proof front_has_paid_for_its_buds(self, @members.size - 1)
+  @members.size
+}
+
+proof fn front_has_paid_for_its_buds(colony: Colony, count: Int) {
+  require 0 <= count < colony.members.size
+  claim colony.members[..count].sum(member => member.spent_on_bud)
+    == max(count + 1 - founders.size, 0) * bud_cost
+
+  if count > 0 { front_has_paid_for_its_buds(colony, count - 1) }
+}
 
 pub fn Colony.is_broken(self) -> Bool { @break_at is not none }
 
