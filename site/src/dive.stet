@@ -28,7 +28,7 @@ pub type Dive {
   // How many meters of water behind the tail have had their prey counted as missed.
   wake: Int = 0,
 }
-  claim @water.sea == @sea and @hauls.size == Layer.all.size and @beat >= 0
+  claim @water.sea == @sea and @hauls.size == Layer.all.size and 0 <= @last_bud_beat <= @beat
   // All the food that the members have caught is the worth of the animals in the report.
   claim @colony.units_caught() == @sea.prey_units * @hauls.sum(haul => haul.caught)
 
@@ -112,8 +112,28 @@ pub fn Dive.step(edit self) {
   proof beat.catches_last_the_beat(Beat(old self, self), drifted, fished, old @sags())
 }
 
+// This is only for claims, which can't edit a dive.
+fn Dive.stepped(self) -> Dive {
+  var later = self
+  later.step()
+  later
+}
+
+spec fn Dive.after_beats(self, beats: Int) -> Dive {
+  if beats <= 0 { self } else { @after_beats(beats - 1).stepped() }
+}
+
+proof fn one_more_beat(start: Dive, before: Dive, after: Dive, beats: Int) {
+  require beats >= 0 and identical(before, start.after_beats(beats))
+  require identical(after, before.stepped())
+  claim identical(after, start.after_beats(beats + 1))
+}
+
 pub fn Dive.finish(edit self) {
   claim terminates
+
+  // Skipping to the break gives just the dive that watching it would.
+  claim identical(self, (old self).after_beats(@beat - old @beat))
   claim @is_over() and @sea == old @sea and @colony.order == old @colony.order
 
   // How far the water had drifted when prey could last have come in.
@@ -121,6 +141,7 @@ pub fn Dive.finish(edit self) {
   while not @is_over() {
     // The water that has come in since the mark is empty. proofs/ending.stet has the argument.
     invariant beat.is_clear_since(self, mark)
+    invariant @beat >= old @beat and identical(self, (old self).after_beats(@beat - old @beat))
     decreases (
       beat.beats_of_swarm_left(self),
       beat.drift_until_clear(self, mark),
@@ -130,6 +151,9 @@ pub fn Dive.finish(edit self) {
 
     spec before = self
     @step()
+    prove identical(self, before.stepped())
+    prove @beat == before.beat + 1
+    proof one_more_beat(old self, before, self, before.beat - old @beat)
     proof beat.nears_the_end(
       Beat(before, self),
       before.sags(),
