@@ -21,6 +21,11 @@ pub fn Logbook.record(edit self, entry: Entry) {
 
   claim every other in @entries { other == entry or (old @entries).has(other) }
 
+  // Nor is one listed again.
+  claim every other in old @entries {
+    @entries.count(it => it == other) <= (old @entries).count(it => it == other)
+  }
+
   @entries.retain(other => other.sea != entry.sea or other.order != entry.order)
   @entries.push(entry)
 }
