@@ -15,21 +15,25 @@ fn share(ahead: Int, behind: Int) -> Int {
 // What will cross the stem just ahead of `place` in the next beat. It's negative if the food is
 // going toward the head. Nothing crosses either end of the chain.
 pub fn crossing(members: [Member], place: Int) -> Int {
+  claim if 0 < place < members.size {
+    result == fair_share(members[place - 1].store, members[place].store)
+  } else {
+    result == 0
+  }
+
   if 0 < place < members.size { share(members[place - 1].store, members[place].store) } else { 0 }
 }
 
 // Nobody hands on more than they held when the beat began, so no unit can skip over a member.
-pub proof fn food_moves_one_place_a_beat(members: [Member], place: Size) {
-  require place < members.size and every member in members { member.store >= 0 }
-  claim max(-crossing(members, place), 0) + max(crossing(members, place + 1), 0)
-    <= members[place].store
+pub proof fn food_moves_one_place_a_beat(ahead: Int, held: Int, behind: Int) {
+  require ahead >= 0 and held >= 0 and behind >= 0
+  claim max(-fair_share(ahead, held), 0) + max(fair_share(held, behind), 0) <= held
 }
 
 // Food never goes from an emptier member to a fuller one.
-pub proof fn food_goes_to_the_emptier(members: [Member], place: Size) {
-  require 0 < place < members.size
-  claim (crossing(members, place) > 0) == (members[place - 1].store >= members[place].store + 2)
-  claim (crossing(members, place) < 0) == (members[place].store >= members[place - 1].store + 2)
+pub proof fn food_goes_to_the_emptier(ahead: Int, behind: Int) {
+  claim (fair_share(ahead, behind) > 0) == (ahead >= behind + 2)
+  claim (fair_share(ahead, behind) < 0) == (behind >= ahead + 2)
 }
 
 // The member has traded once with each neighbor, and booked that and nothing else.
