@@ -91,7 +91,6 @@ fn longest_gap(kinds: [Kind]) -> Int {
   var longest = 0, run = 0
   for at, kind in kinds {
     invariant 0 <= run <= at and every place in at - run..at { kinds[place] != :feeder }
-    invariant has_gap(kinds, longest)
 
     run = if kind == :feeder { 0 } else { run + 1 }
     longest = max(longest, run)

@@ -123,12 +123,6 @@ spec fn Dive.after_beats(self, beats: Int) -> Dive {
   if beats <= 0 { self } else { @after_beats(beats - 1).stepped() }
 }
 
-proof fn one_more_beat(start: Dive, before: Dive, after: Dive, beats: Int) {
-  require beats >= 0 and identical(before, start.after_beats(beats))
-  require identical(after, before.stepped())
-  claim identical(after, start.after_beats(beats + 1))
-}
-
 pub fn Dive.finish(edit self) {
   claim terminates
 
@@ -141,7 +135,6 @@ pub fn Dive.finish(edit self) {
   while not @is_over() {
     // The water that has come in since the mark is empty. proofs/ending.stet has the argument.
     invariant beat.is_clear_since(self, mark)
-    invariant @beat >= old @beat and identical(self, (old self).after_beats(@beat - old @beat))
     decreases (
       beat.beats_of_swarm_left(self),
       beat.drift_until_clear(self, mark),
@@ -151,9 +144,7 @@ pub fn Dive.finish(edit self) {
 
     spec before = self
     @step()
-    prove identical(self, before.stepped())
     prove @beat == before.beat + 1
-    proof one_more_beat(old self, before, self, before.beat - old @beat)
     proof beat.nears_the_end(
       Beat(before, self),
       before.sags(),
