@@ -1,12 +1,13 @@
 import test_tabs { BrowserTab, css, wait }
-import ../draw/paint { Color, color_of, food_gold, mist }
+import ../draw/paint { Color, bud_green, color_of, food_gold, hunger_red, mist }
 import ../helpers { dive_to_the_end, finished_dive, is_near, open_game }
 
 with test_tabs
 
-// The head is a twentieth of the way across, and the rest shows a tenth more than the colony.
+// The head is a twentieth of the way across, and the rest shows a tenth more than the colony, or
+// at least 16 m.
 fn x_after_break(tab: BrowserTab, meters: F64, length: Int) -> F64 {
-  tab.bounding_box(css("#sea")).width * (0.05 + 0.95 * meters / (1.1 * F64(length)))
+  tab.bounding_box(css("#sea")).width * (0.05 + 0.95 * meters / max(1.1 * F64(length), 16.0))
 }
 
 // Whether a band of the diagram has this color, at this share of the way up it.
@@ -51,6 +52,34 @@ test "the diagram shows what each member caught, passed on and used" {
       expect band_has(tab, 1, beside, 0.5 + flow * 0.3, color) == is_filled
     }
   }
+}
+
+test "the diagram stacks each bud and store on what was eaten, and a lost store is red" {
+  set_time_limit(120s)
+
+  // The first keeps all of its food at the break, and the second loses it.
+  (letters, store_color) = each(("SF", food_gold), ("OFFF", hunger_red))
+  tab = open_game("/?sea=ningaloo&order={letters}")
+  tab.resize(1400, 1000)
+  dive_to_the_end(tab)
+  wait(5s)
+  members = finished_dive(:ningaloo, letters).colony.members
+  most = members.map(it => it.caught + it.taken_from_ahead - it.passed_behind).max() else 1
+  var colors_seen = List<Color>()
+  for place, member in members {
+    x = x_after_break(tab, F64(place) + 0.5, members.size)
+    for (base, units, color) in [
+      (member.eaten, member.spent_on_bud, bud_green),
+      (member.eaten + member.spent_on_bud, member.store, store_color),
+    ] {
+      // A thinner bar may have no whole pixel of its own.
+      if units * 40 < most { continue }
+      expect band_has(tab, 2, x, (F64(base) + F64(units) / 2.0) / F64(most), color)
+      colors_seen.push(color)
+    }
+  }
+
+  expect colors_seen.has(store_color) and (letters == "SF" or colors_seen.has(bud_green))
 }
 
 test "the stretch that broke off is shaded red, until the order is changed" {
