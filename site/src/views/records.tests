@@ -1,4 +1,4 @@
-import test_tabs { becomes_true, css }
+import test_tabs { BrowserTab, becomes_true, css, open_blank_tab }
 import ../helpers { dive_to_the_end, open_game, shown_order, write_order }
 
 with test_tabs
@@ -73,4 +73,27 @@ test "one order has its own entry and record in each sea" {
     expect tab.texts(css(".meters")) == ["{meters} m"]
     expect tab.is_visible("Your record here is {meters} m.")
   }
+}
+
+fn open_with_logbook(saved: Str) -> BrowserTab {
+  tab = open_blank_tab()
+  tab.store(:local, "logbook", saved)
+  tab.visit("/")
+  tab.set_frame_rate(4)
+  tab
+}
+
+fn lengths_in(tab: BrowserTab, sea: Str) -> List<Text> {
+  tab.click(sea)
+  tab.click("Logbook")
+  tab.texts(css(".meters"))
+}
+
+test "a logged length stays until its order next finishes a dive in that sea" {
+  tab = open_with_logbook(
+    `{"entries":[{"sea":"monterey","order":["swimmer","feeder","float"],"meters":50}]}`
+  )
+  expect tab.is_visible("Your record here is 50 m.")
+  dive_to_the_end(tab)
+  expect lengths_in(tab, "Monterey Canyon") == ["32 m"]
 }
