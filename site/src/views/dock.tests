@@ -97,3 +97,44 @@ test "at any width, no button that changes the order takes the place of one of t
 
   expect unsafe_widths == Set<Int>()
 }
+
+// Releases FO in Ningaloo Deep, which breaks at 11 m. The pointer and the focus rest on Pause.
+fn start_short_dive(is_fast: Bool = true) -> BrowserTab {
+  tab = open_game("/?sea=ningaloo&order=FO")
+  tab.click("Release")
+  if is_fast { tab.click("Fast") }
+  tab.hover("Pause")
+  tab.focus("Pause")
+  tab
+}
+
+fn has_broken(tab: BrowserTab) -> Bool { tab.is_visible("The stem has broken.") }
+
+fn watch_to_the_break(tab: BrowserTab) { expect becomes_true(30s, () => has_broken(tab)) }
+
+test "a click on Pause just after the break leaves the dive on the stage" {
+  tab = start_short_dive(is_fast: false)
+  watch_to_the_break(tab)
+  wait(300ms)
+  tab.pointer_down()
+  tab.pointer_up()
+  wait(4s)
+  expect tab.texts(css(".headline")) == ["11 m"] and has_broken(tab)
+  expect tab.is_visible("352 units caught")
+  tab.click("Logbook")
+  expect tab.texts(css(".letters")) == ["FO"] and tab.texts(css(".meters")) == ["11 m"]
+}
+
+test "Enter and Space do nothing just after the break, and the button keeps the focus" {
+  tab = start_short_dive()
+  watch_to_the_break(tab)
+  for (delay, name) in [(300ms, "enter"), (700ms, "space")] {
+    wait(delay)
+    tab.press(name)
+    expect has_broken(tab) and tab.is_focused("Release")
+  }
+
+  wait(1s)
+  tab.press("enter")
+  expect tab.texts(css(".headline")) == ["4 m"] and tab.is_focused("Pause")
+}
