@@ -1,5 +1,5 @@
 import test_tabs { BoundingBox, BrowserTab, becomes_true, css, wait }
-import ../helpers { open_game, shown_order, write_order }
+import ../helpers { dive_to_the_end, open_game, shown_order, write_order }
 
 with test_tabs
 
@@ -122,7 +122,7 @@ test "a click on Pause just after the break leaves the dive on the stage" {
   expect tab.texts(css(".headline")) == ["11 m"] and has_broken(tab)
   expect tab.is_visible("352 units caught")
   tab.click("Logbook")
-  expect tab.texts(css(".letters")) == ["FO"] and tab.texts(css(".meters")) == ["11 m"]
+  expect tab.texts(css(".letters")) == ["F O"] and tab.texts(css(".meters")) == ["11 m"]
 }
 
 test "Enter and Space do nothing just after the break, and the button keeps the focus" {
@@ -137,4 +137,107 @@ test "Enter and Space do nothing just after the break, and the button keeps the 
   wait(1s)
   tab.press("enter")
   expect tab.texts(css(".headline")) == ["4 m"] and tab.is_focused("Pause")
+}
+
+type Means = mouse | finger | enter | space
+
+fn press_down(tab: BrowserTab, means: Means) {
+  match means {
+    :mouse => tab.pointer_down()
+    :finger => tab.finger_down(css(".dock .primary"), 20.0, 15.0)
+    :enter | :space => tab.key_down(means.name)
+  }
+}
+
+fn let_go(tab: BrowserTab, means: Means) {
+  match means {
+    :mouse => tab.pointer_up()
+    :finger => tab.finger_up()
+    :enter | :space => tab.key_up(means.name)
+  }
+}
+
+fn press_by(tab: BrowserTab, means: Means) {
+  press_down(tab, means)
+  let_go(tab, means)
+}
+
+fn is_waiting(tab: BrowserTab) -> Bool { tab.attribute("Release", "aria-disabled") == "true" }
+
+test "for a second and a half after the break, no press does anything or lengthens the wait" {
+  set_time_limit(120s)
+  means = each(Means.all)
+  tab = start_short_dive(is_fast: each(true, false))
+  watch_to_the_break(tab)
+  for _ in 0..8 {
+    press_by(tab, means)
+    expect has_broken(tab) and is_waiting(tab) and tab.is_focused("Release")
+    wait(200ms)
+  }
+
+  expect has_broken(tab) and not is_waiting(tab)
+  press_by(tab, means)
+  expect tab.is_visible("4 m") and tab.is_enabled("Pause")
+}
+
+test "a press that's held until the wait is over releases nothing, and the next one does" {
+  set_time_limit(120s)
+  means = each(Means.all)
+  tab = start_short_dive()
+
+  // Enter would pause the dive at once, and the others only act when they're let go.
+  begins_in_the_dive = means != :enter and each(false, true)
+  if not begins_in_the_dive { watch_to_the_break(tab) }
+  press_down(tab, means)
+  watch_to_the_break(tab)
+  for _ in 0..4 {
+    wait(500ms)
+    if means is :enter | :space { tab.key_repeat(means.name) }
+  }
+
+  let_go(tab, means)
+  expect has_broken(tab)
+
+  // A screen reader or voice control may click with no pointer or key.
+  if each(false, true) { tab.fire_event("Release", "click") } else { press_by(tab, means) }
+  expect tab.is_visible("4 m")
+}
+
+test "there's no wait after a dive that the player ended" {
+  tab = open_game()
+  dive_to_the_end(tab)
+  expect tab.is_visible("32 m")
+  for ending in ["Call it back", "Skip to the break", "Pause"] {
+    tab.click("Release")
+    expect tab.is_visible("4 m")
+    wait(1s)
+    tab.click(ending)
+  }
+}
+
+test "a dive is logged at the break, and a changed order can be released at once" {
+  tab = start_short_dive()
+  watch_to_the_break(tab)
+  tab.click("Add swimmer")
+  tab.click("Release")
+  expect tab.is_visible("4 m") and shown_order(tab) == "Feeder Float Swimmer"
+  tab.click("Logbook")
+  expect tab.texts(css(".letters")) == ["F O"] and tab.texts(css(".meters")) == ["11 m"]
+}
+
+test "the wait ends just when the order or the sea is changed, even if it's changed back" {
+  set_time_limit(120s)
+  (steps, ends_the_wait) = each(
+    ("Gulf Stream", true),
+    ("Remove float 2", true),
+    ("Gulf Stream, Ningaloo Deep", true),
+    ("Add float, Remove float 3", true),
+    ("Ningaloo Deep, Logbook, Use FO", false),
+  )
+  tab = start_short_dive()
+  watch_to_the_break(tab)
+  for step in steps.split_text(", ") { tab.click(step) }
+  tab.hover("Release")
+  press_by(tab, :mouse)
+  expect tab.is_visible("4 m") == ends_the_wait
 }
