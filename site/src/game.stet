@@ -8,6 +8,7 @@ import ./order { Kind, Order, longest_order }
 import ./sea { Sea }
 
 const beats_per_second = 10.0
+const wait_after_break = 1.5s
 
 // It falls short of the first ship, and the advice at its break says how to pass that.
 const first_order: Order = [:swimmer, :feeder, :float]
@@ -34,6 +35,8 @@ pub live logbook = @saved_logbook.value
 pub live order = Order.of(@beads.map(bead => bead.kind))
 pub live is_diving = @dive is some(dive) and not dive.is_over()
 pub live can_add = not @is_diving and @beads.size < longest_order
+pub live is_waiting = hold_release.running
+pub live can_release = not @is_diving and not @is_waiting
 
 // The latest dive stays on the stage until the player changes the sea or the order.
 pub live shown_dive: Dive? = if @dive is some(dive)
@@ -74,6 +77,7 @@ pub fn rewrite(kinds: [Kind]) {
 }
 
 pub fn release() {
+  if not @can_release { return }
   written = @order else return
   @dive = Dive(@sea, written)
   @beat_fraction = 0.0
@@ -96,6 +100,19 @@ fn log_if_over() {
     entry = Entry { sea: dive.sea, order: dive.colony.order, meters: dive.colony.meters() }
     @saved_logbook.change(it => it.record(entry))
   }
+}
+
+// A break that the player didn't choose comes unannounced, and turns Pause into Release.
+action hold_release() {
+  restart if running
+
+  await sleep(wait_after_break)
+}
+
+task end_wait_on_change {
+  restart on @sea, @order
+
+  hold_release.stop()
 }
 
 // The page starts from its address, so this keeps each tab's own sea and order through a reload.
@@ -122,5 +139,6 @@ task keep_time {
     }
 
     log_if_over()
+    if not @is_diving { hold_release() }
   }
 }

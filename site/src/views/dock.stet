@@ -115,10 +115,32 @@ view DiveButtons() {
 
 // One button does all three jobs, so that it keeps the focus throughout a dive.
 view MainButton() {
+  // A click comes as a press ends. One that began before Release was on offer wasn't meant for it.
+  var began_early = false
+
+  fn begin_press() { @began_early = not game.can_release }
+
+  fn press_key(event: KeyEvent) {
+    if event.key is not "Enter" | " " { return }
+    if not event.repeat { begin_press() }
+
+    // Enter would click again each time that it repeats.
+    if event.repeat and event.key == "Enter" and not game.is_diving { event.prevent_default() }
+  }
+
+  fn click() {
+    if game.is_diving { game.toggle_pause() } else if not @began_early { game.release() }
+    @began_early = false
+  }
+
+  // The wait sets aria-disabled, since `disabled` would drop the focus.
   <button
     class="primary"
     disabled={game.order is none}
-    on.click={if game.is_diving { game.toggle_pause() } else { game.release() }}
+    aria-disabled={game.is_waiting}
+    on.pointerdown={begin_press()}
+    on.keydown={press_key(event)}
+    on.click={click()}
   >
     if not game.is_diving {
       <Icon name={icons.waves}/>"Release"
