@@ -241,3 +241,13 @@ test "the wait ends just when the order or the sea is changed, even if it's chan
   press_by(tab, :mouse)
   expect tab.is_visible("4 m") == ends_the_wait
 }
+
+test "on a phone, the main button keeps its place at the break" {
+  tab = open_game("/?sea=ningaloo&order=FO")
+  tab.resize(390, 900)
+  tab.click("Release")
+  tab.click("Fast")
+  place = tab.bounding_box("Pause")
+  watch_to_the_break(tab)
+  expect tab.bounding_box("Release") == place
+}
