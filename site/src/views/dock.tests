@@ -73,6 +73,8 @@ test "a click on Call it back that comes just after the break doesn't clear the 
   expect shown_order(tab) == "Feeder Float" and tab.is_visible("The stem has broken.")
 }
 
+const widths = [320, 360, 390, 430, 500, 600, 700, 800, 900, 1024, 1100, 1200, 1280, 1920]
+
 fn boxes_at(tab: BrowserTab, width: Int, selector: Str) -> List<BoundingBox> {
   tab.resize(width, 1100)
   tab.bounding_boxes(css(selector))
@@ -81,7 +83,6 @@ fn boxes_at(tab: BrowserTab, width: Int, selector: Str) -> List<BoundingBox> {
 // The break comes unannounced, so any click that's meant for the dive may land after it.
 test "at any width, no button that changes the order takes the place of one of the dive's" {
   set_time_limit(180s)
-  widths = [320, 360, 390, 430, 500, 600, 700, 800, 900, 1024, 1100, 1200, 1280, 1920]
   tab = open_game(each("/?order=F", "/?order=SSFOFFSSS"))
   editing = widths.map(width => boxes_at(tab, width, ".dock button:not(.primary)"))
   releasing = widths.map(width => boxes_at(tab, width, ".dock .primary")[0])
@@ -250,4 +251,19 @@ test "on a phone, the main button keeps its place at the break" {
   place = tab.bounding_box("Pause")
   watch_to_the_break(tab)
   expect tab.bounding_box("Release") == place
+}
+
+test "at any width, the main button is in the same place before and after the break" {
+  set_time_limit(180s)
+  tab = open_game(each("/?order=F", "/?order=SSFOF", "/?order=SSFOFFSSSF"))
+  tab.click("Release")
+  tab.click("Pause")
+  places = widths.map(width => boxes_at(tab, width, ".dock .primary"))
+  tab.click("Skip to the break")
+  var moved_at = List<Int>()
+  for index, width in widths {
+    if boxes_at(tab, width, ".dock .primary") != places[index] { moved_at.push(width) }
+  }
+
+  expect moved_at == []
 }
