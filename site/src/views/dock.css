@@ -20,6 +20,9 @@ header {
 h2, p { margin: 0 }
 p { color: var(--muted-foreground) }
 
+.hints { display: grid }
+.hints p { grid-area: 1 / 1 }
+
 .beads {
   min-height: 4.4rem;
   margin: 0;

@@ -9,7 +9,13 @@ pub view Dock() {
   <section class="dock" aria-label="Budding order" tabindex="-1">
     <header>
       <h2>"Budding order"</h2>
-      <p>{@hint}</p>
+      // Both hints always take up room, so that the buttons below don't move at the break.
+      <div class="hints">
+        <p class.idle={game.is_diving}>{@editing_hint}</p>
+        <p class.idle={not game.is_diving}>
+          "The lit member buds next. Point at the colony for a closer look."
+        </p>
+      </div>
     </header>
     if game.is_diving { <BuddingOrder/> } else { <Editor/> }
     // Each button keeps its own place, so a click that comes just after the break changes no order.
@@ -26,11 +32,9 @@ pub view Dock() {
   </section>
 }
 
-live hint = if game.is_diving {
-  "The lit member buds next. Point at the colony for a closer look."
-} else if game.beads.is_empty() {
+live editing_hint = if game.beads.is_empty() {
   "Add at least one member."
-} else if game.can_add {
+} else if game.beads.size < longest_order {
   "It repeats as the colony grows. Drag to rearrange it."
 } else {
   "An order holds {longest_order} members at most."

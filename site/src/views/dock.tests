@@ -32,10 +32,13 @@ test "the order and the sea are fixed until the colony is called back" {
   tab = open_game()
   tab.click("Release")
   expect tab.texts(css(".bead[aria-current=true]")) == ["Swimmer"]
+  expect tab.texts(css(".hints p"))
+    == ["The lit member buds next. Point at the colony for a closer look."]
   expect tab.is_disabled("Gulf Stream")
   expect tab.is_disabled("Add float") and tab.is_disabled("Clear")
   expect not tab.is_visible("Remove float 3")
   tab.click("Call it back")
+  expect tab.texts(css(".hints p")) == ["It repeats as the colony grows. Drag to rearrange it."]
   expect tab.is_enabled("Gulf Stream")
   expect tab.is_enabled("Add float") and tab.is_visible("Remove float 3")
   expect not tab.is_visible("Call it back") and tab.is_focused(css(".dock"))
