@@ -12,6 +12,8 @@ pub fn finished_dive(sea: Sea, letters: Str) -> Dive {
   dive
 }
 
+pub fn logbook_text(entries: [Text]) -> Text { `{"entries":[` + entries.join(",") + "]}" }
+
 // Every frame has to be painted, so the tests ask for few of them.
 pub fn open_game(address: Str = "/") -> BrowserTab {
   tab = open_tab(address)

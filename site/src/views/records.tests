@@ -1,5 +1,5 @@
 import test_tabs { BrowserTab, becomes_true, css, open_blank_tab }
-import ../helpers { dive_to_the_end, open_game, shown_order, write_order }
+import ../helpers { dive_to_the_end, logbook_text, open_game, shown_order, write_order }
 
 with test_tabs
 
@@ -96,4 +96,51 @@ test "a logged length stays until its order next finishes a dive in that sea" {
   expect tab.is_visible("Your record here is 50 m.")
   dive_to_the_end(tab)
   expect lengths_in(tab, "Monterey Canyon") == ["32 m"]
+}
+
+const warning = "Some saved dives couldn’t be read."
+const monterey_32 = `{"sea":"monterey","order":["swimmer","feeder","float"],"meters":32}`
+const ningaloo_93 = `{"sea":"ningaloo","order":["swimmer","swimmer","feeder","feeder","swimmer","swimmer"],"meters":93}`
+const arctic_9 = `{"sea":"arctic","order":["feeder"],"meters":9}`
+
+fn is_in_storage(tab: BrowserTab, text: Str) -> Bool {
+  tab.stored_keys(:local).any(name => (tab.stored(:local, name) else "").contains(text))
+}
+
+test "an entry that can't be read costs only itself, and the logbook warns of it" {
+  set_time_limit(120s)
+  bad_entry = each(
+    arctic_9,
+    `{"sea":"monterey","order":[],"meters":5}`,
+    `{"sea":"gulf","order":["feeder"]}`,
+    "null",
+    "",
+  )
+  entries: List<Text> = [monterey_32, bad_entry, ningaloo_93]
+  tab = open_with_logbook(logbook_text(entries.filter(entry => entry != "")))
+  for (sea, lengths, trophies) in [
+    ("Ningaloo Deep", "93 m", 5),
+    ("Gulf Stream", "", 0),
+    ("Monterey Canyon", "32 m", 2),
+  ] {
+    expect lengths_in(tab, sea).join(", ") == lengths and tab.count(css(".won")) == trophies
+    expect tab.is_visible(warning) == (bad_entry != "")
+  }
+
+  expect tab.is_visible("Your record here is 32 m.")
+  write_order(tab, "F")
+  dive_to_the_end(tab)
+  tab.reload()
+  expect lengths_in(tab, "Monterey Canyon") == ["32 m", "21 m"]
+  expect lengths_in(tab, "Ningaloo Deep") == ["93 m"]
+  expect is_in_storage(tab, bad_entry)
+}
+
+test "a logbook that can't be read at all is warned of, and stays in storage" {
+  damaged = `{"entries":[{"sea":"mon`
+  tab = open_with_logbook(damaged)
+  expect lengths_in(tab, "Monterey Canyon") == [] and tab.is_visible(warning)
+  dive_to_the_end(tab)
+  tab.reload()
+  expect lengths_in(tab, "Monterey Canyon") == ["32 m"] and is_in_storage(tab, damaged)
 }
