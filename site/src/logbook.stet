@@ -9,6 +9,9 @@ pub Entry is Json
 pub data Logbook { entries: List<Entry> = [] }
 pub Logbook is Json
 
+// The dives that can be read in a saved logbook, which may be damaged.
+pub fn salvage(text: Str) -> Logbook { json.try_decode<Logbook>(text) else Logbook {} }
+
 // An order has one entry for each sea, since it always has the same fate there.
 pub fn Logbook.record(edit self, entry: Entry) {
   claim @entries.count(it => it.sea == entry.sea and it.order == entry.order) == 1

@@ -144,3 +144,63 @@ test "a logbook that can't be read at all is warned of, and stays in storage" {
   tab.reload()
   expect lengths_in(tab, "Monterey Canyon") == ["32 m"] and is_in_storage(tab, damaged)
 }
+
+type Arrival = before_opening | from_another_tab | unheard
+
+test "no good dive or damaged text is lost, whenever the damage comes and however often" {
+  set_time_limit(120s)
+  arrival = each(Arrival.all)
+  tab = open_with_logbook(logbook_text([monterey_32]))
+  var damaged = List<Text>()
+  for (bad_entry, letters) in [(arctic_9, "SFO"), (`{"sea":"gu`, "F")] {
+    damaged.push(logbook_text([monterey_32, bad_entry, ningaloo_93]))
+    tab.store(:local, "logbook", damaged[damaged.size - 1], is_heard: arrival != :unheard)
+    if arrival == :before_opening { tab.reload() }
+    if arrival != :unheard {
+      expect lengths_in(tab, "Ningaloo Deep") == ["93 m"] and tab.is_visible(warning)
+    }
+
+    tab.click("Monterey Canyon")
+    write_order(tab, letters)
+    dive_to_the_end(tab)
+    tab.reload()
+    expect lengths_in(tab, "Ningaloo Deep") == ["93 m"] and not tab.is_visible(warning)
+  }
+
+  expect lengths_in(tab, "Monterey Canyon") == ["32 m", "21 m"]
+  expect damaged.all(text => is_in_storage(tab, text))
+}
+
+test "an open tab keeps the dives that it has read, if the saved logbook is then ruined" {
+  tab = open_with_logbook(logbook_text([monterey_32, ningaloo_93]))
+  tab.store(:local, "logbook", "ruined")
+  expect lengths_in(tab, "Monterey Canyon") == ["32 m"] and tab.is_visible(warning)
+
+  // This dive is one that's listed already, so the logbook is saved with nothing new in it.
+  dive_to_the_end(tab)
+  tab.reload()
+  expect lengths_in(tab, "Ningaloo Deep") == ["93 m"] and is_in_storage(tab, "ruined")
+}
+
+test "a full disk loses nothing from a damaged logbook, and new dives are saved once there's room" {
+  damaged = logbook_text([monterey_32.replace("32", "50"), arctic_9, ningaloo_93])
+  tab = open_with_logbook(damaged)
+  tab.set_storage_full(true)
+  dive_to_the_end(tab)
+  expect lengths_in(tab, "Monterey Canyon") == ["32 m"]
+  expect tab.stored(:local, "logbook") == damaged
+  tab.set_storage_full(false)
+  write_order(tab, "F")
+  dive_to_the_end(tab)
+  tab.reload()
+  expect lengths_in(tab, "Monterey Canyon") == ["32 m", "21 m"]
+  expect lengths_in(tab, "Ningaloo Deep") == ["93 m"] and is_in_storage(tab, damaged)
+}
+
+test "there's no warning of an empty or missing logbook" {
+  set_time_limit(120s)
+  saved: Text? = each(some(`{"entries":[]}`), some("\{}"), some(""), none)
+  tab = if saved is some(text) { open_with_logbook(text) } else { open_game() }
+  tab.click("Logbook")
+  expect tab.is_visible("No dive has ended here yet.") and not tab.is_visible(warning)
+}
