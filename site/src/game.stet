@@ -3,7 +3,7 @@ import storage
 import extra/sortable
 import ./dive { Condition, Dive }
 import ./link { linked_order, linked_sea, put_in_address }
-import ./logbook { Entry, Logbook }
+import ./logbook { Entry, Logbook, read_sound, salvage }
 import ./order { Kind, Order, longest_order }
 import ./sea { Sea }
 
@@ -28,8 +28,25 @@ pub var beat_fraction = 0.0
 pub var is_paused = false
 pub var is_fast = false
 
-live saved_logbook = storage.slot("logbook", Logbook {})
-pub live logbook = @saved_logbook.value
+const logbook_key = "logbook"
+
+// Every save goes through this slot. It refuses text with any damage, and so copies that to a key
+// of its own before saving over it. Until then it keeps the last logbook that it could read.
+live saved_logbook = storage.slot(logbook_key, Logbook {}, from_text: read_sound)
+
+// This one is only read, for what's left of damaged text.
+live salvaged_logbook = storage.slot(logbook_key, Logbook {}, from_text: text => salvage(text))
+
+pub live is_logbook_damaged = @saved_logbook.is_unreadable
+
+pub live logbook = if not @is_logbook_damaged {
+  @saved_logbook.value
+} else if @saved_logbook.has_failed {
+  // The dives that this tab couldn't save are newer than the damaged text.
+  @saved_logbook.value.with_missing(@salvaged_logbook.value)
+} else {
+  @salvaged_logbook.value.with_missing(@saved_logbook.value)
+}
 
 // This is none while there are no beads.
 pub live order = Order.of(@beads.map(bead => bead.kind))
@@ -98,8 +115,16 @@ pub fn skip_to_break() {
 fn log_if_over() {
   if @dive is some(dive) and dive.is_over() {
     entry = Entry { sea: dive.sea, order: dive.colony.order, meters: dive.colony.meters() }
+    mend_logbook()
     @saved_logbook.change(it => it.record(entry))
   }
+}
+
+fn mend_logbook() {
+  // This tab may not have heard of the latest save.
+  @saved_logbook.read_again()
+  @salvaged_logbook.read_again()
+  if @is_logbook_damaged { @saved_logbook.set(@logbook) }
 }
 
 // A break that the player didn't choose comes unannounced, and turns Pause into Release.

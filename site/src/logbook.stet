@@ -9,8 +9,49 @@ pub Entry is Json
 pub data Logbook { entries: List<Entry> = [] }
 pub Logbook is Json
 
+// Reads a saved logbook that has no damage. A blank one has no dives to lose.
+pub fn read_sound(text: Str) -> Logbook? {
+  if text.is_blank() { Logbook {} } else { json.try_decode<Logbook>(text) }
+}
+
 // The dives that can be read in a saved logbook, which may be damaged.
-pub fn salvage(text: Str) -> Logbook { json.try_decode<Logbook>(text) else Logbook {} }
+pub fn salvage(text: Str) -> Logbook {
+  Logbook { entries: entry_texts(text).filter_map(it => json.try_decode<Entry>(it)) }
+}
+
+data RawLogbook { entries: List<json.RawJson> }
+RawLogbook is Json
+
+fn entry_texts(text: Str) -> List<Text> {
+  if json.try_decode<RawLogbook>(text) is some(raw) { return raw.entries.map(it => it.json()) }
+
+  // Even the list is broken. The page writes no braces inside an entry, so those mark each one out.
+  var texts = List<Text>()
+  for piece in text.split('{') {
+    if piece.cut('}') is (inside, some(_)) { texts.push("\{{inside}}") }
+  }
+
+  texts
+}
+
+// Adds the dives of `other`, apart from those whose order is already logged in their sea.
+pub fn Logbook.with_missing(self, other: Logbook) -> Logbook {
+  claim every entry in @entries { result.entries.has(entry) }
+  claim every entry in other.entries {
+    result.entries.has(entry) or @entries.any(it => it.sea == entry.sea and it.order == entry.order)
+  }
+
+  // No dive is made up, or listed again.
+  claim every entry in result.entries { @entries.has(entry) or other.entries.has(entry) }
+  claim every entry in @entries {
+    result.entries.count(it => it.sea == entry.sea and it.order == entry.order)
+      == @entries.count(it => it.sea == entry.sea and it.order == entry.order)
+  }
+
+  logged = Set.of(@entries.map(it => (it.sea, it.order)))
+  missing = other.entries.filter(it => not logged.has((it.sea, copy it.order)))
+  Logbook { entries: @entries + missing }
+}
 
 // An order has one entry for each sea, since it always has the same fate there.
 pub fn Logbook.record(edit self, entry: Entry) {

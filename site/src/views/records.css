@@ -1,4 +1,5 @@
 h3 { margin: 0 0 -0.5rem }
+.alert { margin: 0 }
 
 ul {
   margin: 0;

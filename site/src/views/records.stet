@@ -26,6 +26,9 @@ pub view Records() {
     is_paged: false,
   )
 
+  if game.is_logbook_damaged {
+    <p class="alert warning">"Some saved dives couldn’t be read."</p>
+  }
   <h3>"Outgrown in {game.sea.label}"</h3>
   <Trophies longest={game.logbook.longest_in(game.sea) else 0}/>
   <data_table.Table

@@ -182,6 +182,28 @@ test "an open tab keeps the dives that it has read, if the saved logbook is then
   expect lengths_in(tab, "Ningaloo Deep") == ["93 m"] and is_in_storage(tab, "ruined")
 }
 
+test "another tab's later length replaces this tab's, even beside a damaged entry" {
+  tab = open_with_logbook(logbook_text([monterey_32.replace("32", "50")]))
+  tab.store(:local, "logbook", logbook_text([arctic_9, monterey_32]))
+  expect lengths_in(tab, "Monterey Canyon") == ["32 m"]
+}
+
+test "two tabs that dive at once over a damaged logbook are both logged" {
+  first = open_with_logbook(logbook_text([arctic_9, monterey_32]))
+  second = open_game("/?order=SFFO")
+  write_order(first, "F")
+  for step in ["Release", "Skip to the break"] {
+    first.click(step)
+    second.click(step)
+  }
+
+  for tab in [first, second] {
+    expect lengths_in(tab, "Monterey Canyon") == ["49 m", "32 m", "21 m"]
+  }
+
+  expect is_in_storage(first, arctic_9)
+}
+
 test "a full disk loses nothing from a damaged logbook, and new dives are saved once there's room" {
   damaged = logbook_text([monterey_32.replace("32", "50"), arctic_9, ningaloo_93])
   tab = open_with_logbook(damaged)
