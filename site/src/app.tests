@@ -24,7 +24,7 @@ test "a colony grows, stalls, starves and breaks, and then another can be releas
     expect becomes_true(60s, () => tab.is_visible(commentary))
   }
 
-  expect headline(tab) == "32 m" and tab.is_enabled("Release")
+  expect headline(tab) == "32 m" and tab.is_disabled("Release")
   expect tab.is_visible("To outgrow: Cousteau’s ship Calypso, 42 m")
 
   // It breaks at beat 695, which is 205 beats from the end of the swarm's 450-beat decline.
@@ -33,6 +33,8 @@ test "a colony grows, stalls, starves and breaks, and then another can be releas
 
   // Those beats would have taken 69.5 seconds if the clock hadn't hurried through the stall.
   expect Clock.now() - released_at < 55s
+  wait(1.5s)
+  expect tab.is_enabled("Release")
 }
 
 fn length_after(beats: Int) -> Text {
