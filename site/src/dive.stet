@@ -112,14 +112,13 @@ pub fn Dive.step(edit self) {
   proof beat.catches_last_the_beat(Beat(old self, self), drifted, fished, old @sags())
 }
 
-// This is only for claims, which can't edit a dive.
-fn Dive.stepped(self) -> Dive {
+pub fn Dive.stepped(self) -> Dive {
   var later = self
   later.step()
   later
 }
 
-spec fn Dive.after_beats(self, beats: Int) -> Dive {
+pub spec fn Dive.after_beats(self, beats: Int) -> Dive {
   if beats <= 0 { self } else { @after_beats(beats - 1).stepped() }
 }
 
