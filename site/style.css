@@ -36,13 +36,15 @@
     grid-template:
       "masthead masthead" auto
       "stage    notebook" 1fr
+      "timeline notebook" auto
       "dock     notebook" auto / minmax(0, 1fr) 22.5rem;
     height: 100dvh;
-    min-height: 38rem;
+    min-height: 40.5rem;
   }
 
   .masthead { grid-area: masthead }
   .stage { grid-area: stage }
+  .timeline { grid-area: timeline }
   .dock { grid-area: dock }
   .notebook { grid-area: notebook }
 }

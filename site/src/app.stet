@@ -8,6 +8,7 @@ import ./sea { Sea }
 import ./views/dock { Dock }
 import ./views/notebook { Notebook }
 import ./views/stage { Stage }
+import ./views/timeline { Timeline }
 import ./water { Water }
 
 // Nothing on the page gets around the claims on a beat by running one of its stages alone.
@@ -26,6 +27,7 @@ view Page() {
       <SeaPicker/>
     </header>
     <Stage/>
+    <Timeline/>
     <Dock/>
     <Notebook/>
     <toasts.ToastList/>

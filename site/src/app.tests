@@ -1,12 +1,10 @@
 import json
-import test_tabs { BrowserTab, becomes_true, css, wait }
+import test_tabs { becomes_true, css, wait }
 import ./dive { Dive }
-import ./helpers { dive_to_the_end, finished_dive, open_game, order_of, shown_order, write_order }
+import ./helpers { dive_to_the_end, finished_dive, headline, open_game, order_of, shown_order, write_order }
 import ./logbook { Entry, Logbook }
 
 with test_tabs
-
-fn headline(tab: BrowserTab) -> Text { tab.texts(css(".headline")).join("") }
 
 test "a colony grows, stalls, starves and breaks, and then another can be released" {
   set_time_limit(120s)

@@ -5,6 +5,7 @@ import ./dive { Condition, Dive }
 import ./link { linked_order, linked_sea, put_in_address }
 import ./logbook { Entry, Logbook, read_sound, salvage }
 import ./order { Kind, Order, longest_order }
+import ./recording { Recording }
 import ./sea { Sea }
 
 const beats_per_second = 10.0
@@ -20,7 +21,7 @@ pub var sea = linked_sea() else Sea.monterey
 pub var beads = beads_for(linked_order() else first_order)
 
 // The latest dive, which is kept once it's over.
-pub var dive: Dive? = none
+pub var recording: Recording? = none
 
 // How far the clock is toward the next beat, from 0 to 1.
 pub var beat_fraction = 0.0
@@ -50,22 +51,20 @@ pub live logbook = if not @is_logbook_damaged {
 
 // This is none while there are no beads.
 pub live order = Order.of(@beads.map(bead => bead.kind))
-pub live is_diving = @dive is some(dive) and not dive.is_over()
+pub live is_diving = @recording is some(recording) and not recording.is_finished()
 pub live can_add = not @is_diving and @beads.size < longest_order
 pub live is_waiting = hold_release.running
 pub live can_release = not @is_diving and not @is_waiting
 
 // The latest dive stays on the stage until the player changes the sea or the order.
-pub live shown_dive: Dive? = if @dive is some(dive)
-    and dive.sea == @sea
-    and @order == dive.colony.order {
-  dive
-} else {
-  none
-}
+pub live is_on_stage = @recording is some(recording)
+  and recording.shown().sea == @sea
+  and @order == recording.shown().colony.order
+
+pub live shown_dive: Dive? = if @is_on_stage { @recording?.shown() } else { none }
 
 // A stalled colony is dull to watch, so the clock hurries by itself.
-live pace = if @is_fast or @dive?.condition() == Condition.stalled { 4.0 } else { 1.0 }
+live pace = if @is_fast or @shown_dive?.condition() == Condition.stalled { 4.0 } else { 1.0 }
 
 fn beads_for(kinds: [Kind]) -> List<Bead> {
   List.filled_by(kinds.size, id => Bead { id, kind: kinds[id] })
@@ -96,24 +95,31 @@ pub fn rewrite(kinds: [Kind]) {
 pub fn release() {
   if not @can_release { return }
   written = @order else return
-  @dive = Dive(@sea, written)
+  @recording = Recording(@sea, written)
   @beat_fraction = 0.0
   @is_paused = false
 }
 
-pub fn call_back() { @dive = none }
+pub fn call_back() { @recording = none }
 
 pub fn toggle_pause() { @is_paused = not @is_paused }
 
 pub fn toggle_fast() { @is_fast = not @is_fast }
 
 pub fn skip_to_break() {
-  if edit @dive is some(dive) { dive.finish() }
+  if not @is_diving { return }
+  if edit @recording is some(recording) { recording.finish() }
   log_if_over()
 }
 
+pub fn go_to(beat: Int) {
+  if edit @recording is some(recording) { recording.go_to(beat) }
+  @beat_fraction = 0.0
+  @is_paused = true
+}
+
 fn log_if_over() {
-  if @dive is some(dive) and dive.is_over() {
+  if @shown_dive is some(dive) and dive.is_over() {
     entry = Entry { sea: dive.sea, order: dive.colony.order, meters: dive.colony.meters() }
     mend_logbook()
     @saved_logbook.change(it => it.record(entry))
@@ -140,6 +146,14 @@ task end_wait_on_change {
   hold_release.stop()
 }
 
+task return_to_the_break {
+  restart on @is_on_stage
+
+  if not @is_on_stage and edit @recording is some(recording) {
+    recording.go_to(recording.furthest_beat())
+  }
+}
+
 // The page starts from its address, so this keeps each tab's own sea and order through a reload.
 task keep_address {
   restart on @sea, @beads
@@ -160,7 +174,7 @@ task keep_time {
     @beat_fraction += seconds * beats_per_second * @pace
     while @beat_fraction >= 1.0 {
       @beat_fraction -= 1.0
-      if edit @dive is some(dive) { dive.step() }
+      if edit @recording is some(recording) { recording.step() }
     }
 
     log_if_over()

@@ -33,6 +33,14 @@ pub fn dive_to_the_end(tab: BrowserTab) {
   tab.click("Skip to the break")
 }
 
+pub fn headline(tab: BrowserTab) -> Text { tab.texts(css(".headline")).join("") }
+
+pub fn slider() -> Text { css(".timeline input") }
+
+pub fn slider_label(tab: BrowserTab) -> Text { tab.name_of(slider()) }
+
+pub fn slide_to(tab: BrowserTab, beat: Int) { tab.type(slider(), "{beat}") }
+
 pub fn is_near(pixel: TestColor, color: Color) -> Bool {
   gaps = [F64(pixel.r) - color.red, F64(pixel.g) - color.green, F64(pixel.b) - color.blue]
   gaps.all(gap => gap.abs() < 6.0)

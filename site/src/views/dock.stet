@@ -74,7 +74,7 @@ fn name_of(bead: Bead) -> Text {
 
 // The order can't be changed during a dive.
 view BuddingOrder() {
-  colony = game.dive?.colony else return
+  colony = game.shown_dive?.colony else return
   next = (colony.meters() - founders.size) % colony.order.size
 
   <ol class="beads">

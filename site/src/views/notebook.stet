@@ -17,7 +17,7 @@ var leaf = Leaf.guide
 task turn_to_report {
   restart on game.is_diving
 
-  if game.dive is not none { @leaf = :report }
+  if game.recording is not none { @leaf = :report }
 }
 
 pub view Notebook() {

@@ -9,10 +9,10 @@ import ../sea { Layer }
 import ./verdict { Verdict }
 
 pub view Report() {
-  if game.dive is some(dive) {
-    <Verdict dive={dive}/>
-    <FoodFlow ledger={Ledger(dive.colony)}/>
-    <Hauls dive={dive}/>
+  if game.recording is some(recording) {
+    <Verdict dive={recording.furthest()}/>
+    <FoodFlow ledger={Ledger(recording.shown().colony)}/>
+    <Hauls dive={recording.shown()}/>
   } else {
     <p class="muted">"Release a colony, and every unit of food that it catches is tracked here."</p>
   }
