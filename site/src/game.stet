@@ -8,7 +8,7 @@ import ./order { Kind, Order, longest_order }
 import ./recording { Recording }
 import ./sea { Sea }
 
-const beats_per_second = 10.0
+pub const beats_per_second = 10.0
 const wait_after_break = 1.5s
 
 // It falls short of the first ship, and the advice at its break says how to pass that.
@@ -25,6 +25,9 @@ pub var recording: Recording? = none
 
 // How far the clock is toward the next beat, from 0 to 1.
 pub var beat_fraction = 0.0
+
+// Counts the jumps to another beat, which the picture cuts to instead of gliding.
+pub var jumps = 0
 
 pub var is_paused = false
 pub var is_fast = false
@@ -52,6 +55,7 @@ pub live logbook = if not @is_logbook_damaged {
 // This is none while there are no beads.
 pub live order = Order.of(@beads.map(bead => bead.kind))
 pub live is_diving = @recording is some(recording) and not recording.is_finished()
+pub live is_playing = @is_diving and not @is_paused
 pub live can_add = not @is_diving and @beads.size < longest_order
 pub live is_waiting = hold_release.running
 pub live can_release = not @is_diving and not @is_waiting
@@ -116,6 +120,7 @@ pub fn go_to(beat: Int) {
   if edit @recording is some(recording) { recording.go_to(beat) }
   @beat_fraction = 0.0
   @is_paused = true
+  @jumps += 1
 }
 
 fn log_if_over() {
@@ -162,7 +167,7 @@ task keep_address {
 }
 
 task keep_time {
-  run while @is_diving and not @is_paused
+  run while @is_playing
 
   var last_frame = await Window.next_frame()
   loop {

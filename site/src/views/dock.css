@@ -47,7 +47,7 @@ p { color: var(--muted-foreground) }
 
 .waiting { opacity: 0.6 }
 
-.waiting[aria-current="true"] {
+.bead[aria-current="true"] {
   opacity: 1;
   box-shadow: 0 0 0.8rem -0.1rem var(--kind);
 }

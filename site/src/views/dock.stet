@@ -40,6 +40,13 @@ live editing_hint = if game.beads.is_empty() {
   "An order holds {longest_order} members at most."
 }
 
+// The turn in the order that buds next, at the beat shown.
+live next_turn: Int? = if game.shown_dive is some(dive) and not dive.is_over() {
+  (dive.colony.meters() - founders.size) % dive.colony.order.size
+} else {
+  none
+}
+
 view Editor() {
   <Sortable
     class="beads"
@@ -51,7 +58,10 @@ view Editor() {
     on.move={game.rearrange(value)}
   >
     view row(bead) {
-      <div class="bead {bead.kind.name}">
+      <div
+        class="bead {bead.kind.name}"
+        aria-current={@next_turn is some(turn) and game.beads.find(bead) == turn}
+      >
         <Portrait kind={bead.kind}/>
         <span class="name">{bead.kind.label}</span>
         <button
@@ -75,11 +85,10 @@ fn name_of(bead: Bead) -> Text {
 // The order can't be changed during a dive.
 view BuddingOrder() {
   colony = game.shown_dive?.colony else return
-  next = (colony.meters() - founders.size) % colony.order.size
 
   <ol class="beads">
     for turn, kind in colony.order key turn {
-      <li class="bead waiting {kind.name}" aria-current={turn == next}>
+      <li class="bead waiting {kind.name}" aria-current={@next_turn == turn}>
         <Portrait kind={kind}/>
         <span class="name">{kind.label}</span>
       </li>

@@ -1,5 +1,5 @@
 import test_tabs { BoundingBox, BrowserTab, becomes_true, css, wait }
-import ../helpers { dive_to_the_end, open_game, shown_order, write_order }
+import ../helpers { dive_to_the_end, open_game, shown_order, slide_to, write_order }
 
 with test_tabs
 
@@ -60,6 +60,15 @@ test "the lit member is the one that buds next" {
   for (length, next) in [("6 m", "Float"), ("8 m", "Feeder")] {
     wait(1s)
     expect tab.is_visible(length) and tab.texts(css(".bead[aria-current=true]")) == [next]
+  }
+}
+
+test "looking back through a finished dive lights the member that was to bud next" {
+  tab = open_game()
+  dive_to_the_end(tab)
+  for (beat, lit) in [(0, "Swimmer"), (250, "Float"), (200, "Feeder"), (695, "")] {
+    slide_to(tab, beat)
+    expect tab.texts(css(".bead[aria-current=true]")).join(" ") == lit
   }
 }
 

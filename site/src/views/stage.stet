@@ -20,6 +20,9 @@ import ./inspector { Inspector }
 // since a float that's out of sight still holds up the stem.
 const preview_size = 26
 
+// In seconds. Every glide in the picture is long over by then.
+const settling_time = 60.0
+
 live untouched_water = Water(game.sea)
 
 live preview: List<Member> = match game.order {
@@ -85,12 +88,13 @@ pub view Stage() {
 
 fn animate(canvas: HTMLCanvasElement) {
   pen = canvas.get_context("2d") else return
-  var scene = Scene {}
+  var scene = Scene {}, jumps_seen = game.jumps
   var last_frame = await Window.next_frame()
   loop {
     now = await Window.next_frame()
-    advance(edit scene, (now - last_frame) / 1000.0)
+    advance(edit scene, (now - last_frame) / 1000.0, game.jumps != jumps_seen)
     last_frame = now
+    jumps_seen = game.jumps
     (width, height) = paint.fit(pen)
     camera = scene.camera(width, height)
     @latest_camera = camera
@@ -102,11 +106,20 @@ fn animate(canvas: HTMLCanvasElement) {
   }
 }
 
-fn advance(edit scene: Scene, seconds: F64) {
-  // The scene's own clock drives the swaying and pulsing, which are only for show.
-  is_still =
-    (game.is_diving and game.is_paused) or Window.matches_media("(prefers-reduced-motion: reduce)")
-  if not is_still { scene.seconds += seconds }
+// The scene's own clock drives the swaying and pulsing, which are only for show. A jump sets it by
+// the beat, so that a beat always has the same picture.
+fn sway(edit scene: Scene, seconds: F64, has_jumped: Bool) {
+  if Window.matches_media("(prefers-reduced-motion: reduce)") { return }
+  if game.shown_dive is some(dive) and not dive.is_over() {
+    if has_jumped { scene.seconds = F64(dive.beat) / game.beats_per_second }
+    if not game.is_playing { return }
+  }
+
+  scene.seconds += seconds
+}
+
+fn advance(edit scene: Scene, seconds: F64, has_jumped: Bool) {
+  sway(edit scene, seconds, has_jumped)
   scene.aim_lens(if @inspected is none { none } else { @gaze_meters }, seconds)
   dive = game.shown_dive else {
     scene.seconds_since_break = 0.0
@@ -116,9 +129,10 @@ fn advance(edit scene: Scene, seconds: F64) {
   }
 
   meters = dive.colony.meters()
-  scene.seconds_since_break = if dive.is_over() { scene.seconds_since_break + seconds } else { 0.0 }
-  scene.follow(dive.colony.members, seconds)
-  scene.frame(meters, if dive.is_over() { none } else { next_to_outgrow(meters) }, seconds)
+  glide = if has_jumped { settling_time } else { seconds }
+  scene.seconds_since_break = if dive.is_over() { scene.seconds_since_break + glide } else { 0.0 }
+  scene.follow(dive.colony.members, glide)
+  scene.frame(meters, if dive.is_over() { none } else { next_to_outgrow(meters) }, glide)
 }
 
 fn draw_preview(pen: Pen, camera: Camera, scene: Scene) {

@@ -1,6 +1,6 @@
-import test_tabs { BrowserTab, css, wait }
+import test_tabs { BrowserTab, TestColor, css, wait }
 import ../draw/paint { Color, bud_green, color_of, food_gold, hunger_red, mist }
-import ../helpers { dive_to_the_end, finished_dive, is_near, open_game }
+import ../helpers { dive_to_the_end, finished_dive, is_near, open_game, slide_to }
 
 with test_tabs
 
@@ -25,7 +25,7 @@ fn share_of_most(amounts: [Int], place: Int) -> F64 {
 test "the diagram shows what each member caught, passed on and used" {
   set_time_limit(120s)
   tab = open_game()
-  tab.resize(1400, 1000)
+  tab.resize(1400, 1044)
   dive_to_the_end(tab)
   wait(5s)
   members = finished_dive(:monterey, "SFO").colony.members
@@ -60,7 +60,7 @@ test "the diagram stacks each bud and store on what was eaten, and a lost store 
   // The first keeps all of its food at the break, and the second loses it.
   (letters, store_color) = each(("SF", food_gold), ("OFFF", hunger_red))
   tab = open_game("/?sea=ningaloo&order={letters}")
-  tab.resize(1400, 1000)
+  tab.resize(1400, 1044)
   dive_to_the_end(tab)
   wait(5s)
   members = finished_dive(:ningaloo, letters).colony.members
@@ -193,4 +193,54 @@ test "whatever changes the view, a resting pointer shows just what a moving one 
     expect tab.texts(css(".inspector h3")) == shown
     if y == 190.0 { expect shown.size == 1 }
   }
+}
+
+// Whether SFO's diagram shows, going by its tallest bar of catches.
+fn has_diagram(tab: BrowserTab) -> Bool {
+  band_has(tab, 0, x_after_break(tab, 17.5, 32), 0.5, food_gold)
+}
+
+test "the diagram goes and comes back within a tenth of a second, and is only at the break" {
+  tab = open_game()
+  tab.set_frame_rate(20)
+  dive_to_the_end(tab)
+  for beat in [0, 695, 694, 695] {
+    slide_to(tab, beat)
+    wait(100ms)
+    expect has_diagram(tab) == (beat == 695)
+  }
+}
+
+// Some of the pixels along the stem, and among the prey.
+fn sample_picture(tab: BrowserTab) -> List<TestColor> {
+  box = tab.bounding_box(css("#sea"))
+  [0.33, 0.36, 0.59].flat_map(
+    depth => List.filled_by(
+      24,
+      step => tab.color_at(css("#sea"), box.width * F64(step + 1) / 25.0, box.height * depth),
+    )
+  )
+}
+
+test "a beat has one picture, from a tenth of a second after any jump to it" {
+  set_time_limit(120s)
+  tab = open_game()
+  tab.set_frame_rate(20)
+  tab.click("Release")
+  wait(3s)
+  slide_to(tab, 25)
+  wait(100ms)
+  picture = sample_picture(tab)
+  tab.click("Skip to the break")
+  for beat in [695, 0, 400] {
+    slide_to(tab, beat)
+    wait(300ms)
+    expect sample_picture(tab) != picture
+    slide_to(tab, 25)
+    wait(100ms)
+    expect sample_picture(tab) == picture
+  }
+
+  wait(1s)
+  expect sample_picture(tab) == picture
 }
