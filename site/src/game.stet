@@ -31,6 +31,7 @@ pub var jumps = 0
 
 pub var is_paused = false
 pub var is_fast = false
+pub var is_replaying = false
 
 const logbook_key = "logbook"
 
@@ -55,7 +56,7 @@ pub live logbook = if not @is_logbook_damaged {
 // This is none while there are no beads.
 pub live order = Order.of(@beads.map(bead => bead.kind))
 pub live is_diving = @recording is some(recording) and not recording.is_finished()
-pub live is_playing = @is_diving and not @is_paused
+pub live is_playing = @is_replaying or (@is_diving and not @is_paused)
 pub live can_add = not @is_diving and @beads.size < longest_order
 pub live is_waiting = hold_release.running
 pub live can_release = not @is_diving and not @is_waiting
@@ -102,6 +103,7 @@ pub fn release() {
   @recording = Recording(@sea, written)
   @beat_fraction = 0.0
   @is_paused = false
+  @is_replaying = false
 }
 
 pub fn call_back() { @recording = none }
@@ -120,7 +122,16 @@ pub fn go_to(beat: Int) {
   if edit @recording is some(recording) { recording.go_to(beat) }
   @beat_fraction = 0.0
   @is_paused = true
+  @is_replaying = false
   @jumps += 1
+}
+
+pub fn toggle_replay() {
+  dive = @shown_dive else return
+  if @is_diving { return }
+  if dive.is_over() { go_to(0) }
+  @is_replaying = not @is_replaying
+  hold_release.stop()
 }
 
 fn log_if_over() {
@@ -154,9 +165,9 @@ task end_wait_on_change {
 task return_to_the_break {
   restart on @is_on_stage
 
-  if not @is_on_stage and edit @recording is some(recording) {
-    recording.go_to(recording.furthest_beat())
-  }
+  if @is_on_stage { return }
+  if edit @recording is some(recording) { recording.go_to(recording.furthest_beat()) }
+  @is_replaying = false
 }
 
 // The page starts from its address, so this keeps each tab's own sea and order through a reload.
@@ -166,23 +177,38 @@ task keep_address {
   put_in_address(@sea, @beads.map(bead => bead.kind))
 }
 
+fn play_for(milliseconds: F64, speedup: F64) {
+  // A hidden tab gets no frames, so a long gap counts as a short one.
+  seconds = min(milliseconds, 250.0) / 1000.0
+  @beat_fraction += seconds * beats_per_second * speedup
+  while @beat_fraction >= 1.0 {
+    @beat_fraction -= 1.0
+    if edit @recording is some(recording) { recording.step() }
+  }
+}
+
 task keep_time {
-  run while @is_playing
+  run while @is_diving and not @is_paused
 
   var last_frame = await Window.next_frame()
   loop {
     now = await Window.next_frame()
-
-    // A hidden tab gets no frames, so a long gap counts as a short one.
-    seconds = min(now - last_frame, 250.0) / 1000.0
+    play_for(now - last_frame, @pace)
     last_frame = now
-    @beat_fraction += seconds * beats_per_second * @pace
-    while @beat_fraction >= 1.0 {
-      @beat_fraction -= 1.0
-      if edit @recording is some(recording) { recording.step() }
-    }
-
     log_if_over()
     if not @is_diving { hold_release() }
+  }
+}
+
+// A replay never hurries, and its break is neither logged nor followed by a wait.
+task replay {
+  run while @is_replaying
+
+  var last_frame = await Window.next_frame()
+  loop {
+    now = await Window.next_frame()
+    play_for(now - last_frame, 1.0)
+    last_frame = now
+    if @shown_dive is some(dive) and dive.is_over() { @is_replaying = false }
   }
 }

@@ -39,9 +39,11 @@ type Gaze = away | pointer(x: F64, depth: F64) | member(place: Int)
 
 var gaze = Gaze.away
 
+live is_under_way = game.is_diving or game.is_replaying
+
 // During a dive the lens only comes up near the stem, so a resting pointer doesn't bend the view.
 live gaze_meters: F64? = match @gaze {
-  :pointer(x, depth) if not game.is_diving or 0.2 < depth < 0.52 => @latest_camera?.meters_at(x)
+  :pointer(x, depth) if not @is_under_way or 0.2 < depth < 0.52 => @latest_camera?.meters_at(x)
   :member(place) => F64(place) + 0.5
   else => none
 }
@@ -78,7 +80,7 @@ pub view Stage() {
       on.blur={@gaze = :away}
     ></canvas>
     <Gauges/>
-    <div aria-live={if game.is_diving { "off" } else { "polite" }}>
+    <div aria-live={if @is_under_way { "off" } else { "polite" }}>
       if game.shown_dive is some(dive) and @inspected is some(place) {
         <Inspector colony={dive.colony} place={place}/>
       }

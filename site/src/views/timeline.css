@@ -27,6 +27,13 @@ input {
   touch-action: pan-y;
 }
 
+.idle { visibility: hidden }
+
+button[aria-pressed="true"] {
+  background: var(--food);
+  color: var(--background);
+}
+
 @media (width < 36rem) {
   .timeline { padding-inline: 0.75rem }
   label { font-size: 0.75rem }

@@ -1,4 +1,5 @@
 // The strip under the picture, which moves through the beats that have been played.
+import icons { Icon }
 import ../game
 
 const beats_per_page = 50
@@ -8,6 +9,7 @@ pub view Timeline() {
   <div class="timeline" tabindex="-1">
     if game.is_on_stage and game.recording is some(recording) {
       <Slider beat={recording.shown_beat} furthest={recording.furthest_beat()}/>
+      <ReplayButton/>
     } else {
       <p>"Release a colony to look back through its dive."</p>
     }
@@ -36,4 +38,16 @@ view Slider(beat: Int, furthest: Int) {
     on.input={game.go_to(value)}
     on.keydown={turn_page(event)}
   />
+}
+
+// It takes up room during the dive too, so that the slider keeps its length at the break.
+view ReplayButton() {
+  <button
+    class="small"
+    class.idle={game.is_diving}
+    aria-pressed={game.is_replaying}
+    on.click={game.toggle_replay()}
+  >
+    <Icon name={if game.is_replaying { icons.pause } else { icons.play }}/>"Replay"
+  </button>
 }
