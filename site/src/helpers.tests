@@ -2,6 +2,7 @@ import test_tabs { BrowserTab, TestColor, css, open_tab }
 import ./dive { Dive }
 import ./draw/paint { Color }
 import ./order { Order, read_order }
+import ./recording { Recording }
 import ./sea { Sea }
 
 pub fn order_of(letters: Str) -> Order { read_order(letters) else panic("that isn't an order") }
@@ -10,6 +11,12 @@ pub fn finished_dive(sea: Sea, letters: Str) -> Dive {
   var dive = Dive(sea, order_of(letters))
   dive.finish()
   dive
+}
+
+pub fn finished_recording(sea: Sea, letters: Str) -> Recording {
+  var recording = Recording(sea, order_of(letters))
+  recording.finish()
+  recording
 }
 
 pub fn logbook_text(entries: [Text]) -> Text { `{"entries":[` + entries.join(",") + "]}" }

@@ -1,11 +1,11 @@
 // The long things that a colony is measured against, from shortest to longest.
 
-pub table Landmark | title: Str                 | meters: Int {
-  squid            | "a giant squid"            | 13
-  whale            | "a blue whale"             | 30
-  calypso          | "Cousteau’s ship Calypso"  | 42
-  challenger       | "HMS Challenger"           | 69
-  falkor           | "the research ship Falkor" | 83
+pub table Landmark | label: Str | title: Str | meters: Int {
+  squid            | "Giant squid" | "a giant squid"            | 13
+  whale            | "Blue whale" | "a blue whale"             | 30
+  calypso          | "Calypso" | "Cousteau’s ship Calypso"  | 42
+  challenger       | "Challenger" | "HMS Challenger"           | 69
+  falkor           | "Falkor" | "the research ship Falkor" | 83
 }
 
 // The longest landmark that a colony of this length is longer than.

@@ -1,4 +1,4 @@
-import ./helpers { order_of }
+import ./helpers { finished_recording }
 import ./ledger { Ledger }
 
 type Move = play(beats: u8) | go_to(beat: i16) | go_back(beats: u8) | finish
@@ -56,8 +56,7 @@ test "however a beat is reached, it's the one that plain play gives, and so is t
 }
 
 test "at every beat, each unit caught is stored, spent or lost, and none is lost before the break" {
-  var recording = Recording(:ningaloo, order_of(each("OFFF", "SSFFSS")))
-  recording.finish()
+  var recording = finished_recording(:ningaloo, each("OFFF", "SSFFSS"))
   for beat in reverse 0..=recording.furthest_beat() {
     recording.go_to(beat)
     Ledger { caught, swimmers, feeders, floats, buds, stored, lost } =

@@ -3,7 +3,7 @@ p { margin: 0 }
 
 .caught { color: var(--food) }
 
-ul {
+ul, ol {
   margin: 0;
   padding: 0;
   font-variant-numeric: tabular-nums;
@@ -15,6 +15,14 @@ li {
   justify-content: space-between;
   margin: 0;
 }
+
+.moments button {
+  justify-content: space-between;
+  width: 100%;
+  margin-bottom: 2px;
+}
+
+.moments [aria-current="true"] { border-color: var(--food) }
 
 .fan {
   display: grid;

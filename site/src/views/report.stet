@@ -5,16 +5,46 @@ import ../draw/paint { bud_green, color_of, food_gold, hunger_red }
 import ../draw/ribbons { Ribbon, draw_ribbons }
 import ../game
 import ../ledger { Ledger }
+import ../moments { DiveMoment, Event, moments_of }
 import ../sea { Layer }
 import ./verdict { Verdict }
 
 pub view Report() {
   if game.recording is some(recording) {
     <Verdict dive={recording.furthest()}/>
+    if recording.is_finished() {
+      <Moments moments={moments_of(recording.beats)} shown_beat={recording.shown_beat}/>
+    }
     <FoodFlow ledger={Ledger(recording.shown().colony)}/>
     <Hauls dive={recording.shown()}/>
   } else {
     <p class="muted">"Release a colony, and every unit of food that it catches is tracked here."</p>
+  }
+}
+
+view Moments(moments: List<DiveMoment>, shown_beat: Int) {
+  <ol class="moments" aria-label="Moments">
+    for moment in moments key caption(moment.event) {
+      <li>
+        <button
+          class="small"
+          aria-current={game.is_on_stage and moment.beat == shown_beat}
+          disabled={not game.is_on_stage}
+          on.click={game.go_to(moment.beat)}
+        >
+          "{caption(moment.event)} " <span class="muted">"beat {moment.beat.with_commas()}"</span>
+        </button>
+      </li>
+    }
+  </ol>
+}
+
+fn caption(event: Event) -> Text {
+  match event {
+    :outgrew(landmark) => "Outgrew {landmark.title}"
+    :last_bud => "Last bud"
+    :first_starving => "First starving"
+    :broke => "The break"
   }
 }
 

@@ -1,6 +1,8 @@
 import test_tabs { css, wait }
 import ../draw/paint { color_of }
-import ../helpers { dive_to_the_end, finished_dive, is_near, open_game, write_order }
+import ../helpers {
+  dive_to_the_end, finished_dive, headline, is_near, open_game, slider, slider_label, write_order,
+}
 import ../order { Kind }
 
 with test_tabs
@@ -88,4 +90,27 @@ test "a layer's bar is empty if all its prey got away, and mostly full if most w
   deep = finished_dive(:monterey, "SF").haul(:deep)
   expect bars[0] == "width: 0%;"
   expect bars[2] == "width: {deep.caught * 100 / (deep.caught + deep.missed)}%;"
+}
+
+test "a finished dive lists its moments, which go to their beats while it's on the stage" {
+  tab = open_game()
+  dive_to_the_end(tab)
+  moments: List<Text> = [
+    "Outgrew a giant squid beat 63",
+    "Outgrew a blue whale beat 390",
+    "Last bud beat 395",
+    "First starving beat 644",
+    "The break beat 695",
+  ]
+  expect tab.texts(css(".moments button")) == moments
+  tab.click("Replay")
+  tab.click(moments[0])
+  wait(1s)
+  expect slider_label(tab) == "Beat 63 of 695" and headline(tab) == "14 m"
+  expect tab.texts(css(".moments [aria-current=true]")) == moments[..1]
+  tab.press_in(slider(), "left")
+  expect headline(tab) == "13 m" and tab.texts(css(".moments button")) == moments
+  tab.click("Add feeder")
+  expect tab.count(slider()) == 0 and tab.is_visible("5,856 units caught")
+  expect moments.all(moment => tab.is_disabled(moment))
 }

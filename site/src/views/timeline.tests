@@ -82,6 +82,7 @@ test "moving the slider pauses an unfinished dive, which goes on from there to t
   expect headline(tab) == "27 m" and tab.is_visible("2,328 units caught")
   expect tab.texts(css(".bead[aria-current=true]")) == ["Float"]
   expect tab.stored(:local, "logbook") is none and not tab.is_visible("Replay")
+  expect tab.count(css(".moments")) == 0
   tab.click("Resume")
   wait(1s)
   expect 255 <= shown_beat(tab) <= 260 and slider_label(tab).ends_with("of {furthest}")
