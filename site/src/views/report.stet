@@ -4,14 +4,17 @@ import ../dive { Dive }
 import ../draw/paint { bud_green, color_of, food_gold, hunger_red }
 import ../draw/ribbons { Ribbon, draw_ribbons }
 import ../game
+import ../growth { Growth }
 import ../ledger { Ledger }
 import ../moments { DiveMoment, Event, moments_of }
 import ../sea { Layer }
+import ./chart { Chart }
 import ./verdict { Verdict }
 
 pub view Report() {
   if game.recording is some(recording) {
     <Verdict dive={recording.furthest()}/>
+    <Chart growth={Growth(recording)} shown_beat={recording.shown_beat}/>
     if recording.is_finished() {
       <Moments moments={moments_of(recording.beats)} shown_beat={recording.shown_beat}/>
     }

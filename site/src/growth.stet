@@ -1,0 +1,19 @@
+// How long a colony was at each beat, which is all that the chart needs of a dive.
+import ./order { Order }
+import ./recording { Recording }
+import ./sea { Sea }
+
+pub type Growth { pub readonly sea: Sea, pub readonly order: Order, pub readonly lengths: List<Int> }
+  claim @lengths.size >= 1
+
+pub fn Growth.new(recording: Recording) -> Growth {
+  Growth {
+    sea: recording.furthest().sea,
+    order: recording.furthest().colony.order,
+    lengths: recording.beats.map(dive => Int(dive.colony.meters())),
+  }
+}
+
+pub fn Growth.last_beat(self) -> Int { @lengths.size - 1 }
+
+pub fn Growth.last_meters(self) -> Int { @lengths[@last_beat()] }
