@@ -106,6 +106,15 @@ pub fn release() {
   @is_replaying = false
 }
 
+// Puts a dive on the stage without releasing it, so it isn't logged.
+pub fn open(logged: Order) {
+  if @is_diving { return }
+  rewrite(logged)
+  whole = Recording.finished(@sea, logged)
+  @recording = whole
+  go_to(whole.furthest_beat())
+}
+
 pub fn call_back() { @recording = none }
 
 pub fn toggle_pause() { @is_paused = not @is_paused }

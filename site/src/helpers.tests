@@ -13,11 +13,7 @@ pub fn finished_dive(sea: Sea, letters: Str) -> Dive {
   dive
 }
 
-pub fn finished_recording(sea: Sea, letters: Str) -> Recording {
-  var recording = Recording(sea, order_of(letters))
-  recording.finish()
-  recording
-}
+pub fn finished_recording(sea: Sea, letters: Str) -> Recording { Recording.finished(sea, order_of(letters)) }
 
 pub fn logbook_text(entries: [Text]) -> Text { `{"entries":[` + entries.join(",") + "]}" }
 

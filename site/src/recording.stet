@@ -14,6 +14,13 @@ pub fn Recording.new(sea: Sea, order: Order) -> Recording {
   Recording { beats: [Dive(sea, order)] }
 }
 
+// A whole dive, shown at its break.
+pub fn Recording.finished(sea: Sea, order: Order) -> Recording {
+  var recording = Recording(sea, order)
+  recording.finish()
+  recording
+}
+
 pub fn Recording.furthest_beat(self) -> Int { @beats.size - 1 }
 
 pub fn Recording.furthest(self) -> read Dive { @beats[@furthest_beat()] }

@@ -35,7 +35,7 @@ pub view Notebook() {
       match @leaf {
         :guide => <Guide/>
         :report => <Report/>
-        :records => <Records/>
+        :records => <Records on.open={@leaf = :report}/>
       }
     </tabs.Panel>
   </aside>

@@ -17,3 +17,9 @@ li {
 li span { flex: 1 }
 li span::first-letter { text-transform: uppercase }
 .won { color: var(--bud) }
+
+.buttons {
+  display: flex;
+  gap: 0.25rem;
+  margin-top: 0.35rem;
+}

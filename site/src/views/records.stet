@@ -4,19 +4,18 @@ import icons { Icon }
 import extra/data_table
 import ../game
 import ../landmarks { Landmark }
-import ../order { Kind, spell }
+import ../order { Order, spell }
 import ./verdict { Letters }
 
-pub data Row { kinds: List<Kind>, meters: Int }
+pub data Row { kinds: Order, meters: Int }
 pub Row is fields.Fields
 
-pub view Records() {
+pub view Records(on.open) {
   live rows =
     game.logbook.entries_in(game.sea).map(entry => Row { kinds: entry.order, meters: entry.meters })
   live columns = [
-    data_table.column("order", "Order", width: 152, has_data: false),
+    data_table.column("order", "Order", width: 212, has_data: false),
     data_table.column("meters", "Length", width: 88),
-    data_table.actions_column("Use again", width: 62),
   ]
   live table = data_table.table(
     @rows,
@@ -40,19 +39,39 @@ pub view Records() {
   >
     view cell(row, field) {
       match field {
-        "order" => <Letters kinds={row.kinds}/>
-        "meters" => <span class="meters">"{row.meters} m"</span>
-        else => <button
-          class="small"
-          aria-label="Use {spell(row.kinds)}"
-          disabled={game.is_diving}
-          on.click={game.rewrite(row.kinds)}
-        >
-          "Use"
-        </button>
+        "order" => <OrderCell order={row.kinds} on.open={on.open()}/>
+        else => <span class="meters">"{row.meters} m"</span>
       }
     }
   </data_table.Table>
+}
+
+// The buttons go under the letters, since a long order leaves no room beside them.
+view OrderCell(order: Order, on.open) {
+  fn open() {
+    game.open(order)
+    on.open()
+  }
+
+  <Letters kinds={order}/>
+  <div class="buttons">
+    <button
+      class="small"
+      aria-label="Use {spell(order)}"
+      disabled={game.is_diving}
+      on.click={game.rewrite(order)}
+    >
+      "Use"
+    </button>
+    <button
+      class="small"
+      aria-label="Open {spell(order)}"
+      disabled={game.is_diving}
+      on.click={open()}
+    >
+      "Open"
+    </button>
+  </div>
 }
 
 view Trophies(longest: Int) {

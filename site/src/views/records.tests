@@ -1,5 +1,8 @@
-import test_tabs { BrowserTab, becomes_true, css, open_blank_tab }
-import ../helpers { dive_to_the_end, logbook_text, open_game, shown_order, write_order }
+import test_tabs { BrowserTab, becomes_true, css, open_blank_tab, role, wait }
+import ../helpers {
+  dive_to_the_end, headline, logbook_text, open_game, shown_order, slide_to, slider_label,
+  write_order,
+}
 
 with test_tabs
 
@@ -225,4 +228,34 @@ test "there's no warning of an empty or missing logbook" {
   tab = if saved is some(text) { open_with_logbook(text) } else { open_game() }
   tab.click("Logbook")
   expect tab.is_visible("No dive has ended here yet.") and not tab.is_visible(warning)
+}
+
+test "Open shows a logged order's real dive at its break, and only a release logs it again" {
+  set_time_limit(120s)
+  saved = logbook_text([monterey_32.replace("32", "50")])
+  tab = open_with_logbook(saved)
+  write_order(tab, "F")
+  for label in ["Logbook", "Open SFO"] { tab.click(label) }
+  expect shown_order(tab) == "Swimmer Feeder Float" and tab.address() == "/?sea=monterey&order=SFO"
+  expect headline(tab) == "32 m" and slider_label(tab) == "Beat 695 of 695"
+  expect tab.is_visible("32 m, longer than a blue whale") and tab.is_visible("5,856 units caught")
+  expect tab.is_focused(role(:tabpanel))
+  slide_to(tab, 644)
+  tab.click("Replay")
+  wait(6s)
+  expect slider_label(tab) == "Beat 695 of 695"
+  expect lengths_in(tab, "Monterey Canyon") == ["50 m"] and tab.stored(:local, "logbook") == saved
+  dive_to_the_end(tab)
+  expect lengths_in(tab, "Monterey Canyon") == ["32 m"]
+}
+
+test "Open ends a replay, mends no damaged logbook, and is unavailable in an unfinished dive" {
+  damaged = logbook_text([monterey_32, arctic_9])
+  tab = open_with_logbook(damaged)
+  for label in ["Logbook", "Open SFO", "Replay", "Logbook", "Open SFO"] { tab.click(label) }
+  wait(1s)
+  expect slider_label(tab) == "Beat 695 of 695"
+  expect tab.stored_keys(:local) == ["logbook"] and tab.stored(:local, "logbook") == damaged
+  for label in ["Release", "Logbook", "Pause"] { tab.click(label) }
+  expect tab.is_disabled("Open SFO") and tab.is_disabled("Use SFO")
 }

@@ -244,3 +244,14 @@ test "a beat has one picture, from a tenth of a second after any jump to it" {
   wait(1s)
   expect sample_picture(tab) == picture
 }
+
+test "an opened dive has its diagram at once" {
+  tab = open_game()
+  dive_to_the_end(tab)
+  for label in ["Clear", "Logbook"] { tab.click(label) }
+  wait(2s)
+  expect not has_diagram(tab)
+  tab.click("Open SFO")
+  wait(250ms)
+  expect has_diagram(tab)
+}
