@@ -13,6 +13,8 @@
   --food: rgb(255 209 102);
   --hunger: rgb(255 84 72);
   --bud: rgb(126 240 176);
+
+  --rival: rgb(255 170 120);
 }
 
 /* The deep sea is dark, whatever the device prefers. */

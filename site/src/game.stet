@@ -2,6 +2,7 @@
 import storage
 import extra/sortable
 import ./dive { Condition, Dive }
+import ./growth { Growth }
 import ./link { linked_order, linked_sea, put_in_address }
 import ./logbook { Entry, Logbook, read_sound, salvage }
 import ./order { Kind, Order, longest_order }
@@ -22,6 +23,9 @@ pub var beads = beads_for(linked_order() else first_order)
 
 // The latest dive, which is kept once it's over.
 pub var recording: Recording? = none
+
+// The whole dive that the others are compared with. It's always one of the chosen sea's.
+pub var rival: Growth? = none
 
 // How far the clock is toward the next beat, from 0 to 1.
 pub var beat_fraction = 0.0
@@ -76,7 +80,9 @@ fn beads_for(kinds: [Kind]) -> List<Bead> {
 }
 
 pub fn choose_sea(chosen: Sea) {
-  if not @is_diving { @sea = chosen }
+  if @is_diving or chosen == @sea { return }
+  @sea = chosen
+  @rival = none
 }
 
 pub fn add(kind: Kind) {
@@ -113,6 +119,12 @@ pub fn open(logged: Order) {
   whole = Recording.finished(@sea, logged)
   @recording = whole
   go_to(whole.furthest_beat())
+}
+
+pub fn is_rival(logged: Order) -> Bool { @rival?.order == logged }
+
+pub fn toggle_rival(logged: Order) {
+  @rival = if is_rival(logged) { none } else { Growth(Recording.finished(@sea, logged)) }
 }
 
 pub fn call_back() { @recording = none }

@@ -1,4 +1,5 @@
-// How long a colony was at each beat, which is all that the chart needs of a dive.
+// How long a colony was at each beat, which is all that the chart or a comparison needs of it.
+import ./dive { Dive }
 import ./order { Order }
 import ./recording { Recording }
 import ./sea { Sea }
@@ -17,3 +18,8 @@ pub fn Growth.new(recording: Recording) -> Growth {
 pub fn Growth.last_beat(self) -> Int { @lengths.size - 1 }
 
 pub fn Growth.last_meters(self) -> Int { @lengths[@last_beat()] }
+
+// How many meters ahead of this colony another dive is. One that has broken keeps its final length.
+pub fn Growth.lead_of(self, other: Dive) -> Int {
+  other.colony.meters() - @lengths[min(other.beat, @last_beat())]
+}

@@ -43,19 +43,29 @@ fn Scales.points(self, growth: Growth) -> Text {
   points.join(" ")
 }
 
-pub view Chart(growth: Growth, shown_beat: Int) {
-  live scales = scales_for(growth.last_beat(), growth.last_meters())
+pub view Chart(growth: Growth, shown_beat: Int, rival: Growth?) {
+  live scales = scales_for(
+    max(growth.last_beat(), rival?.last_beat() else 0),
+    max(growth.last_meters(), rival?.last_meters() else 0),
+  )
 
   <section class="chart">
     <h3>"Length by beat"</h3>
     <svg viewBox="0 0 320 160" role="img" aria-label={summary(growth)}>
       <Thinning scales={@scales}/>
       <Axes scales={@scales}/>
+      if rival is some(other) { <polyline class="rival" points={@scales.points(other)}/> }
       <polyline class="own" points={@scales.points(growth)}/>
       x = @scales.x(shown_beat)
       <line class="shown" x1={x} x2={x} y1={top} y2={bottom}/>
       <circle cx={x} cy={@scales.y(growth.lengths[shown_beat])} r="3.5"/>
     </svg>
+    if rival is some(other) {
+      <ul>
+        <li class="own">{spell(growth.order)}</li>
+        <li class="rival">{summary(other)}</li>
+      </ul>
+    }
   </section>
 }
 

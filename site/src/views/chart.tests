@@ -1,5 +1,5 @@
 import test_tabs { BrowserTab, css, wait }
-import ../helpers { dive_to_the_end, open_game, slide_to, slider_label }
+import ../helpers { dive_to_the_end, open_game, slide_to, slider_label, write_order }
 
 with test_tabs
 
@@ -25,7 +25,7 @@ fn Reading.at(self, x: Str?, y: Str?) -> (Int, Int) {
 
 fn corners(tab: BrowserTab, line: Str) -> List<(Int, Int)> {
   scales = reading(tab)
-  points = tab.attribute(css(".chart {line}"), "points") else ""
+  points = tab.attribute(css("polyline{line}"), "points") else ""
   points.words().list().map(point => scales.at(point.cut(',').0, point.cut(',').1))
 }
 
@@ -35,7 +35,7 @@ fn marked(tab: BrowserTab) -> (Int, Int) {
 }
 
 fn fits(tab: BrowserTab, line: Str) -> Bool {
-  (box, chart) = (tab.bounding_box(css(".chart {line}")), tab.bounding_box(css(".chart svg")))
+  (box, chart) = (tab.bounding_box(css("polyline{line}")), tab.bounding_box(css(".chart svg")))
   box.y >= chart.y and box.x + box.width <= chart.x + chart.width
 }
 
@@ -72,4 +72,32 @@ test "the chart of an unfinished dive goes only as far as has been played" {
   slide_to(tab, 0)
   (beat, _) = corners(tab, ".own").last() else panic("there's no line")
   expect beat > 20 and slider_label(tab) == "Beat 0 of {beat}" and marked(tab) == (0, 4)
+}
+
+test "a rival's whole line is named and fits, from the first beat of a dive in its sea" {
+  tab = open_game("/?order=SFFO")
+  dive_to_the_end(tab)
+  for label in ["Logbook", "Compare SFFO"] { tab.click(label) }
+  write_order(tab, "SFO")
+  for label in ["Release", "Skip to the break"] {
+    tab.click(label)
+    expect corners(tab, ".rival").last() == (730, 49) and fits(tab, ".rival")
+    expect tab.texts(css(".chart li")) == ["SFO", "SFFO, 49 m at beat 730"]
+  }
+
+  expect corners(tab, ".own").last() == (695, 32)
+  tab.click("Gulf Stream")
+  dive_to_the_end(tab)
+  for label in ["Monterey Canyon", "Logbook", "Compare SFFO", "Dive report"] { tab.click(label) }
+  expect tab.count(css("polyline.own")) == 1 and tab.count(css(".chart .rival")) == 0
+}
+
+test "the scales still fit a dive that's longer and later than its rival" {
+  tab = open_game("/?sea=ningaloo&order=FO")
+  dive_to_the_end(tab)
+  for label in ["Logbook", "Compare FO"] { tab.click(label) }
+  write_order(tab, "SSFFSS")
+  dive_to_the_end(tab)
+  expect corners(tab, ".rival").last() == (190, 11) and corners(tab, ".own").last() == (690, 93)
+  expect fits(tab, ".own") and tab.count(css(".chart text.level")) == 6
 }

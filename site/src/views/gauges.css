@@ -16,6 +16,19 @@ p, dl, dd { margin: 0 }
   font-variant-numeric: lining-nums tabular-nums;
 }
 
+.length {
+  display: flex;
+  align-items: center;
+  gap: 0.6rem;
+}
+
+.length .headline { white-space: nowrap }
+
+.standing {
+  color: var(--rival);
+  line-height: 1.15;
+}
+
 .readings { text-align: end }
 
 dl {

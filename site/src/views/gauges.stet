@@ -1,7 +1,9 @@
 // The figures and the running commentary that float over the sea.
 import ../dive { Condition, Dive }
 import ../game
+import ../growth { Growth }
 import ../landmarks { next_to_outgrow }
+import ../order { spell }
 import ../sea { swarm_at }
 
 pub view Gauges() {
@@ -24,7 +26,10 @@ view DiveGauges(dive: Dive) {
   meters = dive.colony.meters()
 
   <div>
-    <p class="headline">"{meters} m"</p>
+    <div class="length">
+      <p class="headline">"{meters} m"</p>
+      if game.rival is some(rival) { <p class="standing">{standing(dive, rival)}</p> }
+    </div>
     <p class="goal">
       match next_to_outgrow(meters) {
         some(landmark) => "To outgrow: {landmark.title}, {landmark.meters} m"
@@ -41,6 +46,12 @@ view DiveGauges(dive: Dive) {
       if game.is_diving and game.is_paused { "Paused." } else { {commentary(dive.condition())} }
     </p>
   </div>
+}
+
+fn standing(dive: Dive, rival: Growth) -> Text {
+  (lead, name) = (rival.lead_of(dive), spell(rival.order))
+  if lead == 0 { return "Level with {name}" }
+  if lead > 0 { "{lead} m ahead of {name}" } else { "{-lead} m behind {name}" }
 }
 
 table commentary(condition: Condition) -> Str {

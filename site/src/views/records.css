@@ -18,8 +18,21 @@ li span { flex: 1 }
 li span::first-letter { text-transform: uppercase }
 .won { color: var(--bud) }
 
+.order { padding-top: 0.35rem }
+
 .buttons {
   display: flex;
   gap: 0.25rem;
-  margin-top: 0.35rem;
+  margin-block: 0.35rem;
+}
+
+.rival {
+  margin-inline-start: 0.5rem;
+  color: var(--rival);
+  line-height: 1;
+}
+
+button[aria-pressed="true"] {
+  background: var(--rival);
+  color: var(--background);
 }

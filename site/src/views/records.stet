@@ -53,7 +53,10 @@ view OrderCell(order: Order, on.open) {
     on.open()
   }
 
-  <Letters kinds={order}/>
+  <div class="order">
+    <Letters kinds={order}/>
+    if game.is_rival(order) { <span class="rival">"Rival"</span> }
+  </div>
   <div class="buttons">
     <button
       class="small"
@@ -70,6 +73,14 @@ view OrderCell(order: Order, on.open) {
       on.click={open()}
     >
       "Open"
+    </button>
+    <button
+      class="small"
+      aria-label="Compare {spell(order)}"
+      aria-pressed={game.is_rival(order)}
+      on.click={game.toggle_rival(order)}
+    >
+      "Compare"
     </button>
   </div>
 }

@@ -244,6 +244,8 @@ test "Open shows a logged order's real dive at its break, and only a release log
   tab.click("Replay")
   wait(6s)
   expect slider_label(tab) == "Beat 695 of 695"
+  for label in ["Logbook", "Compare SFO"] { tab.click(label) }
+  expect tab.is_visible("Level with SFO")
   expect lengths_in(tab, "Monterey Canyon") == ["50 m"] and tab.stored(:local, "logbook") == saved
   dive_to_the_end(tab)
   expect lengths_in(tab, "Monterey Canyon") == ["32 m"]

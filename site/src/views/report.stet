@@ -11,10 +11,13 @@ import ../sea { Layer }
 import ./chart { Chart }
 import ./verdict { Verdict }
 
+// The report outlasts a change of sea, and a rival is only a match for a dive in its own.
+live rival = if game.rival?.sea == game.recording?.furthest().sea { game.rival } else { none }
+
 pub view Report() {
   if game.recording is some(recording) {
     <Verdict dive={recording.furthest()}/>
-    <Chart growth={Growth(recording)} shown_beat={recording.shown_beat}/>
+    <Chart growth={Growth(recording)} shown_beat={recording.shown_beat} rival={@rival}/>
     if recording.is_finished() {
       <Moments moments={moments_of(recording.beats)} shown_beat={recording.shown_beat}/>
     }
