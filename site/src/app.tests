@@ -1,7 +1,9 @@
 import json
 import test_tabs { becomes_true, css, wait }
 import ./dive { Dive }
-import ./helpers { dive_to_the_end, finished_dive, headline, open_game, order_of, shown_order, write_order }
+import ./helpers {
+  dive_to_the_end, finished_dive, headline, open_game, order_of, shown_order, write_order,
+}
 import ./logbook { Entry, Logbook }
 
 with test_tabs

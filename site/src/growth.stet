@@ -4,7 +4,11 @@ import ./order { Order }
 import ./recording { Recording }
 import ./sea { Sea }
 
-pub type Growth { pub readonly sea: Sea, pub readonly order: Order, pub readonly lengths: List<Int> }
+pub type Growth {
+  pub readonly sea: Sea,
+  pub readonly order: Order,
+  pub readonly lengths: List<Int>,
+}
   claim @lengths.size >= 1
 
 pub fn Growth.new(recording: Recording) -> Growth {

@@ -13,7 +13,9 @@ pub fn finished_dive(sea: Sea, letters: Str) -> Dive {
   dive
 }
 
-pub fn finished_recording(sea: Sea, letters: Str) -> Recording { Recording.finished(sea, order_of(letters)) }
+pub fn finished_recording(sea: Sea, letters: Str) -> Recording {
+  Recording.finished(sea, order_of(letters))
+}
 
 pub fn logbook_text(entries: [Text]) -> Text { `{"entries":[` + entries.join(",") + "]}" }
 

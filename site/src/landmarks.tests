@@ -7,3 +7,10 @@ test "there's nothing before the squid, or after Falkor" {
   expect outgrown(13) is none
   expect next_to_outgrow(84) is none
 }
+
+test companion {
+  4  => :squid
+  30 => :squid
+  31 => :whale
+  97 => :falkor
+}

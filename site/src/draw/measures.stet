@@ -2,19 +2,22 @@
 import browser
 import ../landmarks { Landmark }
 import ./camera { Camera }
-import ./paint { Pen, Point, label, mist }
+import ./paint { Pen, Point, label, mist, mix }
 
-// A landmark is drawn to scale behind the colony, with its front level with the head.
-pub fn draw_landmark(pen: Pen, camera: Camera, landmark: Landmark, opacity: F64) {
+// A landmark is drawn to scale behind the colony, with its front level with the head. In the final
+// picture it's brighter, and it sinks if its masts would be cut off.
+pub fn draw_landmark(pen: Pen, camera: Camera, landmark: Landmark, opacity: F64, aftermath: F64) {
   if opacity < 0.01 { return }
   scale = F64(landmark.meters) * camera.pixels_per_meter() / 100.0
   shape = Path2D(outline(landmark))
+  final_y = (rise(landmark) * scale + 4.0).clamp(camera.height * 0.33, camera.height * 0.7)
+  strength = opacity * mix(1.0, 1.8, aftermath)
   pen.save()
-  pen.translate(camera.x(0.0), camera.height * 0.4)
+  pen.translate(camera.x(0.0), mix(camera.height * 0.4, final_y, aftermath))
   pen.scale(scale, scale)
   pen.line_width = 1.0 / scale
-  pen.fill_style = mist.css(0.06 * opacity)
-  pen.stroke_style = mist.css(0.16 * opacity)
+  pen.fill_style = mist.css(0.06 * strength)
+  pen.stroke_style = mist.css(0.16 * strength)
   pen.fill(shape)
   pen.stroke(shape)
   pen.stroke(Path2D(details(landmark)))
@@ -84,6 +87,14 @@ table outline(landmark: Landmark) -> Str {
     M0-8.5L20-7.5 22-11H25L24-15H27V-16H33L34-26H35L37-16H42V-11H50L51-18H57L59-11H68V-7.5H76
     V-3.5H93L96-14H97.5L95.5-3.5H100L99 2Q92 5.5 82 5.5H10Q7 5 6 1Z
     """
+}
+
+// How far each reaches above its middle or its waterline, in the same units.
+table rise(landmark: Landmark) -> F64 {
+  :squid or :whale => 7.0
+  :calypso         => 29.0
+  :challenger      => 31.0
+  :falkor          => 26.0
 }
 
 table details(landmark: Landmark) -> Str {

@@ -1,6 +1,6 @@
 // What the picture remembers between frames, so that it glides after the rules' sudden changes.
 import ../body
-import ../landmarks { Landmark }
+import ../landmarks { Landmark, companion }
 import ../member { Member }
 import ./camera { Camera }
 import ./paint { mix }
@@ -38,9 +38,19 @@ pub fn Scene.follow(edit self, members: [Member], seconds: F64) {
 
 // Pulls back or closes in to fit a colony of this length, and the landmark that's behind it.
 pub fn Scene.frame(edit self, meters: Int, landmark: Landmark?, seconds: F64) {
-  share = easing(seconds, 2.0)
   longest = max(meters, landmark?.meters else 0)
-  @meters_in_view = mix(@meters_in_view, max(F64(longest) * 1.1, closest_view), share)
+  @glide_to(max(F64(longest) * 1.1, closest_view), landmark, seconds)
+}
+
+// A colony that's shorter than its landmark gets as much room as can be had without cropping that.
+pub fn Scene.frame_ending(edit self, meters: Int, seconds: F64) {
+  landmark = companion(meters)
+  @glide_to(max(F64(meters) * 1.1, F64(landmark.meters) * 1.005), landmark, seconds)
+}
+
+fn Scene.glide_to(edit self, meters_in_view: F64, landmark: Landmark?, seconds: F64) {
+  share = easing(seconds, 2.0)
+  @meters_in_view = mix(@meters_in_view, meters_in_view, share)
   for index, other in Landmark.all {
     edit opacity = @landmark_opacities[index]
     opacity = mix(opacity, if landmark == other { 1.0 } else { 0.0 }, share)

@@ -134,7 +134,11 @@ fn advance(edit scene: Scene, seconds: F64, has_jumped: Bool) {
   glide = if has_jumped { settling_time } else { seconds }
   scene.seconds_since_break = if dive.is_over() { scene.seconds_since_break + glide } else { 0.0 }
   scene.follow(dive.colony.members, glide)
-  scene.frame(meters, if dive.is_over() { none } else { next_to_outgrow(meters) }, glide)
+  if dive.is_over() {
+    scene.frame_ending(meters, glide)
+  } else {
+    scene.frame(meters, next_to_outgrow(meters), glide)
+  }
 }
 
 fn draw_preview(pen: Pen, camera: Camera, scene: Scene) {
@@ -153,7 +157,7 @@ fn draw_dive(pen: Pen, camera: Camera, scene: Scene, dive: Dive) {
   for index, landmark in Landmark.all {
     // The lens doesn't bend a landmark, which would then be out of scale.
     opacity = scene.landmark_opacities[index] * (1.0 - scene.lens_strength)
-    measures.draw_landmark(pen, camera, landmark, opacity)
+    measures.draw_landmark(pen, camera, landmark, opacity, scene.aftermath())
   }
 
   pen.global_alpha = 1.0 - scene.aftermath()

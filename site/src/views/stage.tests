@@ -5,9 +5,9 @@ import ../helpers { dive_to_the_end, finished_dive, is_near, open_game, slide_to
 with test_tabs
 
 // The head is a twentieth of the way across, and the rest shows a tenth more than the colony, or
-// at least 16 m.
+// at least just over the squid's 13 m.
 fn x_after_break(tab: BrowserTab, meters: F64, length: Int) -> F64 {
-  tab.bounding_box(css("#sea")).width * (0.05 + 0.95 * meters / max(1.1 * F64(length), 16.0))
+  tab.bounding_box(css("#sea")).width * (0.05 + 0.95 * meters / max(1.1 * F64(length), 13.065))
 }
 
 // Whether a band of the diagram has this color, at this share of the way up it.
@@ -254,4 +254,44 @@ test "an opened dive has its diagram at once" {
   tab.click("Open SFO")
   wait(250ms)
   expect has_diagram(tab)
+}
+
+// The darkest of a few pixels side by side, which leaves out tentacles and snow.
+fn backdrop(tab: BrowserTab, x: F64, y: F64) -> Int {
+  [-6.0, -2.0, 2.0, 6.0].map(offset => tab.color_at(css("#sea"), x + offset, y).g).min() else 0
+}
+
+test "the longest landmark outgrown, or else the squid, lies beside the colony to scale" {
+  set_time_limit(120s)
+
+  // Each has a point that's just inside its far end, and one that's just clear of it, in meters.
+  (address, length, inside, outside, rise) = each(
+    ("/?sea=ningaloo&order=SSFFSS", 93, 81.5, 84.5, 1.0),
+    ("/?sea=monterey&order=SFFO", 49, 41.0, 43.0, 1.0),
+    ("/?sea=gulf&order=SSSOF", 7, 12.1, 12.85, -0.47),
+  )
+  tab = open_game(address)
+  tab.resize(1000, 1000)
+  dive_to_the_end(tab)
+  wait(6s)
+  meter = x_after_break(tab, 1.0, length) - x_after_break(tab, 0.0, length)
+  y = tab.bounding_box(css("#sea")).height * 0.33 - rise * meter
+  expect backdrop(tab, x_after_break(tab, inside, length), y)
+    > backdrop(tab, x_after_break(tab, outside, length), y) + 8
+}
+
+test "a 7 m colony's diagram takes over half the width, on a laptop and on a phone" {
+  tab = open_game("/?sea=gulf&order=SSSOF")
+  dive_to_the_end(tab)
+  wait(5s)
+  for width in [1280, 390] {
+    tab.resize(width, 800)
+    wait(250ms)
+    box = tab.bounding_box(css("#sea"))
+
+    // All of it broke off, so all of it is shaded red.
+    for (share, is_shaded) in [(0.04, false), (0.055, true), (0.555, true), (0.57, false)] {
+      expect (tab.color_at(css("#sea"), box.width * share, box.height - 30.0).r > 25) == is_shaded
+    }
+  }
 }
