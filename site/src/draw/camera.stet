@@ -6,6 +6,11 @@ const margin = 0.05
 // A lens enlarges the meter that's under it to about this many pixels.
 const lens_pixels = 44.0
 
+// In pixels, how far down the gauges can reach, and the height of the line of captions that's just
+// above the diagram.
+const gauges_depth = 84.0
+const captions_height = 20.0
+
 pub data Camera {
   width: F64,
   height: F64,
@@ -42,3 +47,11 @@ pub fn Camera.member_size(self, meters: F64) -> F64 {
 
 // The middle of a layer of prey, where the upper one is 0 and the deep one is 2.
 pub fn Camera.layer_y(self, layer: F64) -> F64 { @height * (0.59 + 0.13 * layer) }
+
+pub fn Camera.diagram_top(self) -> F64 { gauges_depth + (@height - gauges_depth) * 0.36 }
+
+// In the final picture, the colony keeps to a lane between the gauges and the captions, which has
+// no text.
+pub fn Camera.lane_height(self) -> F64 { @diagram_top() - captions_height - gauges_depth }
+
+pub fn Camera.lane_y(self, share: F64) -> F64 { gauges_depth + @lane_height() * share }

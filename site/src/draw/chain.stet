@@ -9,8 +9,16 @@ import ./paint {
 import ./scene { Scene }
 import ./zooids { draw_zooid }
 
-// A member, with where and how it's drawn in this frame.
-type Figure { member: Member, at: Point, size: F64, tip_y: F64, phase: F64, opacity: F64 }
+// A member, with where and how it's drawn in this frame. `trail` scales its tentacle's curve.
+type Figure {
+  member: Member,
+  at: Point,
+  size: F64,
+  tip_y: F64,
+  trail: F64,
+  phase: F64,
+  opacity: F64,
+}
 
 pub fn draw_chain(
   pen: Pen,
@@ -43,36 +51,32 @@ pub fn draw_chain(
   pen.restore()
 }
 
+// The figure moves from the open sea into the final picture's lane.
 fn figure_of(camera: Camera, scene: Scene, member: Member, place: Size) -> Figure {
-  pose = scene.poses[place]
+  (pose, lift) = (scene.poses[place], scene.lift())
   meters = F64(place) - 0.5 + pose.growth
-  size = camera.member_size(meters)
+  (room, full_size) = (camera.member_room(meters), camera.member_size(meters))
+  size = mix(full_size, min(full_size, camera.lane_height() * 0.28), lift)
   x = camera.x(meters)
-  droop = (1.0 - (-pose.sag / 2.5).exp()) * size * mix(1.3, 0.7, scene.aftermath())
-  swell = (x / camera.width * 8.0 - scene.seconds * 0.7).sin() * 0.018
+  droop = (1.0 - (-pose.sag / 2.5).exp()) * size * mix(1.3, 0.7, lift)
+  swell = (x / camera.width * 8.0 - scene.seconds * 0.7).sin()
+  y = mix(camera.height * (0.32 + swell * 0.018), camera.lane_y(0.34 + swell * 0.03), lift)
   Figure {
     member,
-    at: Point { x, y: camera.height * (mix(0.32, 0.25, scene.aftermath()) + swell) + droop },
+    at: Point { x, y: y + droop },
     size: size * pose.growth,
-    tip_y: mix(
-      camera.layer_y(pose.layer),
-      camera.height * (0.37 + pose.layer * 0.025),
-      scene.aftermath(),
-    ),
+    tip_y: mix(camera.layer_y(pose.layer), camera.lane_y(0.8 + pose.layer * 0.04), lift),
+    trail: mix(size * pose.growth * 0.8 + 10.0, min(room, size) * 0.8, lift),
     phase: scene.seconds * 6.0 - F64(place) * 0.9,
     // Light adds up, so members that overlap are dimmed to keep their colors.
-    opacity: min(0.2 + camera.member_room(meters) / size, 1.0),
+    opacity: min(0.2 + room / size, 1.0),
   }
 }
 
-// A broken piece falls behind, sinks and dims.
+// A broken piece sinks and dims, and stays over its own columns.
 fn set_adrift(edit piece: [Figure], camera: Camera, parting: F64) {
-  for index in 0..piece.size {
-    sink = 0.03 + 0.04 * F64(index) / F64(piece.size)
-    edit figure = piece[index]
-    figure.at.x += camera.width * 0.03 * parting
-    figure.at.y += camera.height * sink * parting
-    figure.tip_y += camera.height * sink * parting
+  for edit figure in piece {
+    figure.at.y += camera.lane_height() * 0.14 * parting
     figure.opacity *= mix(1.0, 0.8, parting)
   }
 }
@@ -148,5 +152,5 @@ fn draw_catch(pen: Pen, feeder: Figure, beat_fraction: F64) {
 fn Figure.on_tentacle(self, down: F64) -> Point {
   bow = down * (1.0 - down) * 1.8
   ripple = (down * 9.0 - @phase * 0.3).sin() * down * 0.12
-  Point { x: @at.x + (bow + ripple) * (@size * 0.8 + 10.0), y: mix(@at.y, @tip_y, down) }
+  Point { x: @at.x + (bow + ripple) * @trail, y: mix(@at.y, @tip_y, down) }
 }

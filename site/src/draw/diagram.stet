@@ -18,10 +18,10 @@ pub fn draw_diagram(pen: Pen, camera: Camera, colony: Colony) {
 }
 
 fn start_band(pen: Pen, camera: Camera, row: Int, title: Str, amounts: [Int]) -> Band {
-  room = (camera.height * 0.56 - 34.0) / 3.0
-  top = camera.height * 0.44 + room * F64(row)
+  room = (camera.height - camera.diagram_top() - 34.0) / 3.0
+  top = camera.diagram_top() + room * F64(row)
   band = Band { bottom: top + room, height: room - 26.0, most: amounts.max() else 0 }
-  label(pen, "{title} (up to {band.most} units)", Point { x: camera.width * 0.05, y: top + 19.0 })
+  label(pen, "{title} (up to {band.most} units)", Point { x: camera.width * 0.05, y: top + 18.0 })
   band
 }
 
@@ -75,16 +75,11 @@ fn draw_uses(pen: Pen, camera: Camera, colony: Colony) {
 fn draw_lost_stretch(pen: Pen, camera: Camera, colony: Colony) {
   first_lost = colony.break_at else return
   (left, right) = (camera.x(F64(first_lost)), camera.x(F64(colony.meters())))
-  top = camera.height * 0.46
+  top = camera.diagram_top()
   pen.fill_style = hunger_red.css(0.12)
   pen.fill_rect(left, top, right - left, camera.height - top)
   pen.fill_style = hunger_red.css(0.7)
   pen.fill_rect(left, top, 1, camera.height - top)
-  label(
-    pen,
-    "Broke off",
-    Point { x: (left + right) / 2.0, y: top - 6.0 },
-    color: hunger_red,
-    align: :center,
-  )
+  middle = min((left + right) / 2.0, camera.width - 32.0)
+  label(pen, "Broke off", Point { x: middle, y: top - 5.0 }, color: hunger_red, align: :center)
 }

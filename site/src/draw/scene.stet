@@ -75,5 +75,8 @@ pub fn Scene.camera(self, width: F64, height: F64) -> Camera {
 // How far a broken piece has drifted off, from 0 to 1.
 pub fn Scene.parting(self) -> F64 { easing(@seconds_since_break, 1.2) }
 
+// How far the colony has drawn up into its lane, from 0 to 1. It's there before the text comes.
+pub fn Scene.lift(self) -> F64 { easing(max(@seconds_since_break - 0.6, 0.0), 5.0) }
+
 // How far the sea has given way to the diagram, from 0 to 1. It waits for the break to be seen.
 pub fn Scene.aftermath(self) -> F64 { easing(max(@seconds_since_break - 1.25, 0.0), 3.0) }

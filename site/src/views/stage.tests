@@ -10,11 +10,15 @@ fn x_after_break(tab: BrowserTab, meters: F64, length: Int) -> F64 {
   tab.bounding_box(css("#sea")).width * (0.05 + 0.95 * meters / max(1.1 * F64(length), 13.065))
 }
 
+fn diagram_top(tab: BrowserTab) -> F64 {
+  84.0 + (tab.bounding_box(css("#sea")).height - 84.0) * 0.36
+}
+
 // Whether a band of the diagram has this color, at this share of the way up it.
 fn band_has(tab: BrowserTab, row: Int, x: F64, share: F64, color: Color) -> Bool {
   height = tab.bounding_box(css("#sea")).height
-  room = (height * 0.56 - 34.0) / 3.0
-  y = height * 0.44 + room * F64(row + 1) - (room - 26.0) * share
+  room = (height - diagram_top(tab) - 34.0) / 3.0
+  y = diagram_top(tab) + room * F64(row + 1) - (room - 26.0) * share
   is_near(tab.color_at(css("#sea"), x, y), color)
 }
 
@@ -87,7 +91,7 @@ test "the stretch that broke off is shaded red, until the order is changed" {
   tab = open_game()
   dive_to_the_end(tab)
   wait(5s)
-  y = tab.bounding_box(css("#sea")).height * 0.47
+  y = diagram_top(tab) + 4.0
   (kept, lost) = (x_after_break(tab, 27.7, 32), x_after_break(tab, 28.3, 32))
   expect tab.color_at(css("#sea"), kept, y).r < 20 and tab.color_at(css("#sea"), lost, y).r > 30
   tab.click("Clear")
@@ -294,4 +298,33 @@ test "a 7 m colony's diagram takes over half the width, on a laptop and on a pho
       expect (tab.color_at(css("#sea"), box.width * share, box.height - 30.0).r > 25) == is_shaded
     }
   }
+}
+
+// Whether any of a row of pixels has the red of a starving member.
+fn has_red(tab: BrowserTab, left: F64, right: F64, y: F64) -> Bool {
+  for step in 0..=(right - left).to_int_clamped(0, 999) by 2 {
+    pixel = tab.color_at(css("#sea"), left + F64(step), y)
+    if pixel.r > 70 and pixel.r > pixel.b + 15 { return true }
+  }
+
+  false
+}
+
+test "the lost piece is painted over its columns, and clear of the gauges and the captions" {
+  set_time_limit(120s)
+  tab = open_game("/?sea=ningaloo&order=SSFFSS")
+  tab.set_reduced_motion(true)
+  (width, height) = each((1280, 720), (390, 844))
+  tab.resize(width, height)
+  dive_to_the_end(tab)
+  for label in ["Logbook", "Compare SSFFSS", "Open SSFFSS"] { tab.click(label) }
+  wait(1s)
+  (sea, gauges) = (tab.bounding_box(css("#sea")), tab.bounding_box(css(".gauges")))
+  expect gauges.y + gauges.height <= sea.y + 84.0
+  (left, right) = (x_after_break(tab, 85.0, 93), x_after_break(tab, 93.0, 93))
+  lane = List.filled_by(8, step => 84.0 + (diagram_top(tab) - 104.0) * (0.35 + F64(step) * 0.05))
+  expect lane.any(y => has_red(tab, left, right, y))
+  expect not lane.any(y => has_red(tab, right + 6.0, min(right + 40.0, sea.width - 1.0), y))
+  for y in [84.0, diagram_top(tab) - 18.0] { expect not has_red(tab, left, right, y) }
+  expect has_red(tab, left, right, diagram_top(tab) - 9.0)
 }
