@@ -89,11 +89,21 @@ test "a mangled link opens the usual first screen" {
 }
 
 test "the longest order fits a phone, before, during and after its dive" {
+  set_time_limit(120s)
   tab = open_game("/?order=SSFOFFSSSF")
-  tab.resize(360, 740)
-  for step in ["Field guide", "Release", "Skip to the break", "Logbook"] {
+  tab.resize(each(360, 390), 740)
+  for step in [
+    "Field guide",
+    "Release",
+    "Skip to the break",
+    "Logbook",
+    "Compare SSFOFFSSSF",
+    "Open SSFOFFSSSF",
+    "Replay",
+  ] {
     tab.click(step)
     expect not tab.overflows_horizontally(css("html"))
+    expect not tab.overflows_horizontally(css(".timeline, .gauges, .leaf, td"))
   }
 }
 

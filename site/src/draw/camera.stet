@@ -21,10 +21,13 @@ pub data Camera {
 
 pub fn Camera.pixels_per_meter(self) -> F64 { @width * (1.0 - margin) / @meters_in_view }
 
-fn Camera.plain_x(self, meters: F64) -> F64 { @width * margin + meters * @pixels_per_meter() }
+// Where the head is, without the lens.
+pub fn Camera.left(self) -> F64 { @width * margin }
+
+fn Camera.plain_x(self, meters: F64) -> F64 { @left() + meters * @pixels_per_meter() }
 
 // This ignores the lens, which follows the pointer and doesn't move what's right under it.
-pub fn Camera.meters_at(self, x: F64) -> F64 { (x - @width * margin) / @pixels_per_meter() }
+pub fn Camera.meters_at(self, x: F64) -> F64 { (x - @left()) / @pixels_per_meter() }
 
 // The lens is a fisheye. It spreads out what's near it, and squeezes the rest toward the edges.
 pub fn Camera.x(self, meters: F64) -> F64 {

@@ -1,28 +1,99 @@
 // The diagram that's left after a break. Each column is about the member that's drawn above it.
 import browser
 import ../colony { Colony }
+import ../landmarks { companion }
 import ../member { Member }
 import ./camera { Camera }
-import ./paint { Color, Pen, Point, bud_green, color_of, food_gold, hunger_red, label, mist }
+import ./paint {
+  Color, Pen, Point, bud_green, color_of, food_gold, hunger_red, label, label_width, mist,
+}
 
 // One of the diagram's three bands. `most` units of food fill its height.
 type Band { bottom: F64, height: F64, most: Int }
 
 fn Band.pixels(self, units: Int) -> F64 { @height * F64(units) / F64(max(@most, 1)) }
 
+// A band's title is followed by the key to its colors.
+data Heading { subject: Text, most: Int, keys: List<(Text, Color)> }
+
+fn Heading.title(self) -> Text { "{@subject} (up to {@most.with_commas()} units)" }
+
+const line_height = 15.0
+const swatch_size = 9.0
+
 pub fn draw_diagram(pen: Pen, camera: Camera, colony: Colony) {
   draw_lost_stretch(pen, camera, colony)
-  draw_catches(pen, camera, colony.members)
-  draw_flows(pen, camera, colony.members)
-  draw_uses(pen, camera, colony)
+  draw_captions(pen, camera, colony)
+  bands = start_bands(pen, camera, headings(colony.members))
+  draw_catches(pen, camera, bands[0], colony.members)
+  draw_flows(pen, camera, bands[1], colony.members)
+  draw_uses(pen, camera, bands[2], colony)
 }
 
-fn start_band(pen: Pen, camera: Camera, row: Int, title: Str, amounts: [Int]) -> Band {
-  room = (camera.height - camera.diagram_top() - 34.0) / 3.0
-  top = camera.diagram_top() + room * F64(row)
-  band = Band { bottom: top + room, height: room - 26.0, most: amounts.max() else 0 }
-  label(pen, "{title} (up to {band.most} units)", Point { x: camera.width * 0.05, y: top + 18.0 })
-  band
+fn headings(members: [Member]) -> List<Heading> {
+  [
+    Heading {
+      subject: "Where food was caught",
+      most: members.map(member => member.caught).max() else 0,
+      keys: [("Caught", food_gold)],
+    },
+    Heading {
+      subject: "Which way it was passed",
+      most: members.map(member => member.passed_behind.abs()).max() else 0,
+      keys: [("To head", mist), ("To tail", food_gold)],
+    },
+    Heading {
+      subject: "Where it ended up",
+      most: members.map(member => member.eaten + member.spent_on_bud + member.store).max() else 0,
+      keys: [
+        ("Swimmers ate", color_of(:swimmer)),
+        ("Feeders ate", color_of(:feeder)),
+        ("Floats ate", color_of(:float)),
+        ("Buds", bud_green),
+        ("Stored", food_gold),
+        ("Lost", hunger_red),
+      ],
+    },
+  ]
+}
+
+// Draws the headings, and shares the height that they leave among the bands.
+fn start_bands(pen: Pen, camera: Camera, all: [Heading]) -> List<Band> {
+  layouts = all.map(heading => key_places(pen, camera, heading))
+  depths = layouts.map(places => 26.0 + (places.last()?.y else 0.0))
+  height = (camera.height - camera.diagram_top() - 34.0 - depths.sum()) / F64(all.size)
+  var top = camera.diagram_top(), bands = List<Band>()
+  for row, heading in all {
+    label(pen, heading.title(), Point { x: camera.left(), y: top + 18.0 })
+    for index, (name, color) in heading.keys {
+      (x, y) = (layouts[row][index].x, top + 18.0 + layouts[row][index].y)
+      pen.fill_style = color.css(1)
+      pen.fill_rect(x, y - swatch_size, swatch_size, swatch_size)
+      label(pen, name, Point { x: x + swatch_size + 4.0, y })
+    }
+
+    top += depths[row] + height
+    bands.push(Band { bottom: top, height, most: heading.most })
+  }
+
+  bands
+}
+
+// Where each entry of a key starts, with y counted from its title's line. They wrap as words do.
+fn key_places(pen: Pen, camera: Camera, heading: Heading) -> List<Point> {
+  var x = camera.left() + label_width(pen, heading.title()) + 12.0, y = 0.0, places = List<Point>()
+  for (name, _) in heading.keys {
+    width = swatch_size + 4.0 + label_width(pen, name)
+    if x + width > camera.width - 4.0 {
+      x = camera.left()
+      y += line_height
+    }
+
+    places.push(Point { x, y })
+    x += width + 10.0
+  }
+
+  places
 }
 
 // Draws a bar in a member's column, on top of `base` units that are already there.
@@ -32,18 +103,16 @@ fn draw_bar(pen: Pen, camera: Camera, band: Band, place: Int, base: Int, units: 
   pen.fill_rect(left, band.bottom - band.pixels(base), right - left, -band.pixels(units))
 }
 
-fn draw_catches(pen: Pen, camera: Camera, members: [Member]) {
+fn draw_catches(pen: Pen, camera: Camera, band: Band, members: [Member]) {
   catches = members.map(member => member.caught)
-  band = start_band(pen, camera, 0, "Where food was caught", catches)
   pen.fill_style = mist.css(0.25)
   pen.fill_rect(camera.x(0.0), band.bottom, camera.x(F64(members.size)) - camera.x(0.0), 1)
   for place, units in catches { draw_bar(pen, camera, band, place, 0, units, food_gold) }
 }
 
 // Between each two members, an arrowhead points the way that the food went on balance.
-fn draw_flows(pen: Pen, camera: Camera, members: [Member]) {
+fn draw_flows(pen: Pen, camera: Camera, band: Band, members: [Member]) {
   flows = members.map(member => member.passed_behind)
-  band = start_band(pen, camera, 1, "Which way it was passed", flows.map(units => units.abs()))
   middle = band.bottom - band.height / 2.0
   for place, units in flows {
     (joint, reach) = (F64(place + 1), if units > 0 { 0.45 } else { -0.45 })
@@ -56,9 +125,7 @@ fn draw_flows(pen: Pen, camera: Camera, members: [Member]) {
   }
 }
 
-fn draw_uses(pen: Pen, camera: Camera, colony: Colony) {
-  totals = colony.members.map(member => member.eaten + member.spent_on_bud + member.store)
-  band = start_band(pen, camera, 2, "Where it ended up", totals)
+fn draw_uses(pen: Pen, camera: Camera, band: Band, colony: Colony) {
   for place, member in colony.members {
     var base = 0
     for (units, color) in [
@@ -80,6 +147,19 @@ fn draw_lost_stretch(pen: Pen, camera: Camera, colony: Colony) {
   pen.fill_rect(left, top, right - left, camera.height - top)
   pen.fill_style = hunger_red.css(0.7)
   pen.fill_rect(left, top, 1, camera.height - top)
-  middle = min((left + right) / 2.0, camera.width - 32.0)
-  label(pen, "Broke off", Point { x: middle, y: top - 5.0 }, color: hunger_red, align: :center)
+}
+
+// The landmark's name goes at its front, unless "Broke off" needs that room.
+fn draw_captions(pen: Pen, camera: Camera, colony: Colony) {
+  first_lost = colony.break_at else return
+  middle = (camera.x(F64(first_lost)) + camera.x(F64(colony.meters()))) / 2.0
+  at = Point { x: min(middle, camera.width - 32.0), y: camera.diagram_top() - 5.0 }
+  label(pen, "Broke off", at, color: hunger_red, align: :center)
+  landmark = companion(colony.meters())
+  name = "{landmark.label}, {landmark.meters} m"
+  if camera.left() + label_width(pen, name) + 36.0 < at.x {
+    label(pen, name, Point { ..at, x: camera.left() })
+  } else {
+    label(pen, name, Point { ..at, x: camera.width - 6.0 }, align: :right)
+  }
 }

@@ -68,9 +68,16 @@ pub fn glow(pen: Pen, at: Point, radius: F64, color: Color, strength: F64) {
   dot(pen, at, radius)
 }
 
+const label_font = "12px system-ui, sans-serif"
+
 pub fn label(pen: Pen, text: Str, at: Point, color: Color = mist, align: CanvasTextAlign = :left) {
-  pen.font = "12px system-ui, sans-serif"
+  pen.font = label_font
   pen.text_align = align
   pen.fill_style = color.css(0.9)
   pen.fill_text(text, at.x, at.y)
+}
+
+pub fn label_width(pen: Pen, text: Str) -> F64 {
+  pen.font = label_font
+  pen.measure_text(text).width
 }

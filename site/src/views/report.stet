@@ -17,11 +17,11 @@ live rival = if game.rival?.sea == game.recording?.furthest().sea { game.rival }
 pub view Report() {
   if game.recording is some(recording) {
     <Verdict dive={recording.furthest()}/>
+    <FoodFlow ledger={Ledger(recording.shown().colony)}/>
     <Chart growth={Growth(recording)} shown_beat={recording.shown_beat} rival={@rival}/>
     if recording.is_finished() {
       <Moments moments={moments_of(recording.beats)} shown_beat={recording.shown_beat}/>
     }
-    <FoodFlow ledger={Ledger(recording.shown().colony)}/>
     <Hauls dive={recording.shown()}/>
   } else {
     <p class="muted">"Release a colony, and every unit of food that it catches is tracked here."</p>

@@ -12,5 +12,5 @@ canvas {
 }
 
 @media (width < 56rem) {
-  .stage { height: 26rem }
+  .stage { height: 28rem }
 }

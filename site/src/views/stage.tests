@@ -328,3 +328,19 @@ test "the lost piece is painted over its columns, and clear of the gauges and th
   for y in [84.0, diagram_top(tab) - 18.0] { expect not has_red(tab, left, right, y) }
   expect has_red(tab, left, right, diagram_top(tab) - 9.0)
 }
+
+test "the end of the diagram's key is in the picture, on a laptop and on a phone" {
+  set_time_limit(120s)
+  tab = open_game()
+  width = each(1280, 390)
+  tab.resize(width, 800)
+  dive_to_the_end(tab)
+  wait(5s)
+  box = tab.bounding_box(css("#sea"))
+
+  // The last line of the key is just above the last band. On a phone, two of the keys wrap.
+  band_height = (box.height - diagram_top(tab) - if width == 390 { 142.0 } else { 112.0 }) / 3.0
+  y = box.height - 34.0 - band_height - 12.0
+  row = List.filled_by(min(width, 900) / 7, step => tab.color_at(css("#sea"), F64(step * 7), y))
+  for color in [bud_green, food_gold, hunger_red] { expect row.any(pixel => is_near(pixel, color)) }
+}

@@ -35,6 +35,16 @@ button[aria-pressed="true"] {
 }
 
 @media (width < 36rem) {
-  .timeline { padding-inline: 0.75rem }
+  .timeline {
+    display: grid;
+    grid-template-columns: minmax(0, 1fr) auto;
+    align-content: center;
+    row-gap: 0;
+    height: 3.25rem;
+    padding-inline: 0.75rem;
+  }
+
   label { font-size: 0.75rem }
+  input { height: 1.75rem }
+  button { grid-area: 1 / 2 / 3 }
 }
