@@ -23,7 +23,7 @@ pub type Dive {
   pub readonly colony: Colony,
   pub readonly water: Water,
   pub readonly beat: Int = 0,
-  last_bud_beat: Int = 0,
+  pub readonly last_bud_beat: Int = 0,
   hauls: List<Haul> = Layer.all.map(_ => Haul {}),
   // How many meters of water behind the tail have had their prey counted as missed.
   wake: Int = 0,

@@ -12,6 +12,9 @@ pub type Growth {
   claim @lengths.size >= 1
 
 pub fn Growth.new(recording: Recording) -> Growth {
+  claim result.lengths.size == recording.beats.size
+  claim every beat, dive in recording.beats { result.lengths[beat] == dive.colony.members.size }
+
   Growth {
     sea: recording.furthest().sea,
     order: recording.furthest().colony.order,
@@ -25,5 +28,8 @@ pub fn Growth.last_meters(self) -> Int { @lengths[@last_beat()] }
 
 // How many meters ahead of this colony another dive is. One that has broken keeps its final length.
 pub fn Growth.lead_of(self, other: Dive) -> Int {
+  claim other.colony.members.size - result
+    == (@lengths.get(other.beat) else @lengths[@lengths.size - 1])
+
   other.colony.meters() - @lengths[min(other.beat, @last_beat())]
 }

@@ -1,5 +1,6 @@
 // Every beat of a dive that has been played, and which of them is being shown.
-import ./dive { Dive }
+import ./beat { Beat }
+import ./dive { Dive, beats_per_bud }
 import ./order { Order }
 import ./sea { Sea }
 
@@ -9,13 +10,25 @@ pub type Recording {
   pub readonly shown_beat: Int = 0,
 }
   claim 0 <= @shown_beat < @beats.size
+  // Each beat is just what playing straight from the release gives, whatever has been shown since.
+  claim identical(@beats[0], Dive(@beats[0].sea, @beats[0].colony.order))
+  claim every beat, dive in @beats {
+    dive.beat == beat and identical(dive, @beats[0].after_beats(beat))
+  }
+  // Only the last beat can have the break.
+  claim every beat in 0..@beats.size - 1 { not @beats[beat].is_over() }
 
 pub fn Recording.new(sea: Sea, order: Order) -> Recording {
+  claim result.beats.size == 1 and identical(result.beats[0], Dive(sea, order))
+
   Recording { beats: [Dive(sea, order)] }
 }
 
 // A whole dive, shown at its break.
 pub fn Recording.finished(sea: Sea, order: Order) -> Recording {
+  claim terminates
+  claim identical(result.beats[0], Dive(sea, order)) and result.shown().is_over()
+
   var recording = Recording(sea, order)
   recording.finish()
   recording
@@ -25,21 +38,69 @@ pub fn Recording.furthest_beat(self) -> Int { @beats.size - 1 }
 
 pub fn Recording.furthest(self) -> read Dive { @beats[@furthest_beat()] }
 
-pub fn Recording.shown(self) -> read Dive { @beats[@shown_beat] }
+pub fn Recording.shown(self) -> read Dive {
+  claim result.beat == @shown_beat and identical(result, @beats[0].after_beats(@shown_beat))
+
+  @beats[@shown_beat]
+}
 
 // Whether the break has been reached, whichever beat is shown.
-pub fn Recording.is_finished(self) -> Bool { @furthest().is_over() }
+pub fn Recording.is_finished(self) -> Bool {
+  claim result == any dive in @beats { dive.is_over() }
+
+  @furthest().is_over()
+}
 
 // A beat that's beyond either end goes to that end.
-pub fn Recording.go_to(edit self, beat: Int) { @shown_beat = beat.clamp(0, @furthest_beat()) }
+pub fn Recording.go_to(edit self, beat: Int) {
+  claim identical(@beats, old @beats)
+  claim @shown_beat == min(max(beat, 0), @beats.size - 1)
+
+  @shown_beat = beat.clamp(0, @furthest_beat())
+}
+
+// Nothing that had been played has been changed or forgotten.
+spec fn Recording.keeps(self, earlier: Recording) -> Bool {
+  earlier.beats.size <= @beats.size
+    and every beat, dive in earlier.beats { identical(@beats[beat], dive) }
+}
 
 // Shows the next beat, which is only played if it hasn't been already.
 pub fn Recording.step(edit self) {
+  claim @shown_beat == old @shown_beat + (if (old self).shown().is_over() { 0 } else { 1 })
+  claim @beats.size == max(old @beats.size, @shown_beat + 1) and @keeps(old self)
+
   if @shown().is_over() { return }
   if @shown_beat == @furthest_beat() { @beats.push(@furthest().stepped()) }
   @shown_beat += 1
 }
 
 pub fn Recording.finish(edit self) {
-  while not @shown().is_over() { @step() }
+  claim terminates
+  claim @shown().is_over() and @keeps(old self)
+
+  // It ends for the reason that `Dive.finish` does.
+  spec var mark = @furthest().water.drifted / 100
+  while not @furthest().is_over() {
+    invariant @keeps(old self) and beat.is_clear_since(@furthest(), mark)
+    decreases (
+      beat.beats_of_swarm_left(@furthest()),
+      beat.drift_until_clear(@furthest(), mark),
+      max(beat.food_uneaten(@furthest()), 0),
+      beat.wait_left(@furthest()),
+    )
+
+    spec before = @furthest()
+    @beats.push(@furthest().stepped())
+    spec after = @furthest()
+    proof beat.nears_the_end(
+      Beat(before, after),
+      before.sags(),
+      after.beat - before.last_bud_beat >= beats_per_bud,
+      mark,
+    )
+    spec mark = if beat.beats_of_swarm_left(before) > 0 { after.water.drifted / 100 } else { mark }
+  }
+
+  @shown_beat = @furthest_beat()
 }
