@@ -48,7 +48,7 @@ fn beat_of(event: Event, beats: [Dive]) -> Int? {
 
 pub fn moments_of(beats: [Dive]) -> List<DiveMoment> {
   claim every moment in result { beat_of(moment.event, beats) == moment.beat }
-  claim every event in events {
+  claim every event: Event {
     beat_of(event, beats) is none or any moment in result { moment.event == event }
   }
 

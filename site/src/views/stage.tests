@@ -249,6 +249,18 @@ test "a beat has one picture, from a tenth of a second after any jump to it" {
   expect sample_picture(tab) == picture
 }
 
+test "the diagram goes during a replay, and returns after it" {
+  set_time_limit(120s)
+  tab = open_game()
+  dive_to_the_end(tab)
+  slide_to(tab, 680)
+  tab.click("Replay")
+  wait(1s)
+  expect not has_diagram(tab)
+  wait(5s)
+  expect has_diagram(tab)
+}
+
 test "an opened dive has its diagram at once" {
   tab = open_game()
   dive_to_the_end(tab)
