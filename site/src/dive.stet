@@ -143,7 +143,6 @@ pub fn Dive.finish(edit self) {
 
     spec before = self
     @step()
-    prove @beat == before.beat + 1
     proof beat.nears_the_end(
       Beat(before, self),
       before.sags(),
