@@ -65,6 +65,15 @@ pub fn Colony.is_broken(self) -> Bool { @break_at is not none }
 
 pub fn Colony.is_lost(self, place: Int) -> Bool { @break_at is some(first) and place >= first }
 
+// Whether another order would have budded these same members.
+pub fn Colony.fits(self, other: Order) -> Bool {
+  for place, member in @members {
+    if member.kind != kind_at(other, place) { return false }
+  }
+
+  true
+}
+
 pub spec fn Colony.units_caught(self) -> Int { @members.sum(member => member.caught) }
 
 // Gives prey that's worth `units` to the member at `place`.

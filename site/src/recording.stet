@@ -1,7 +1,7 @@
 // Every beat of a dive that has been played, and which of them is being shown.
 import ./beat { Beat }
 import ./dive { Dive, beats_per_bud }
-import ./order { Order }
+import ./order { Kind, Order }
 import ./sea { Sea }
 
 pub type Recording {
@@ -103,4 +103,21 @@ pub fn Recording.finish(edit self) {
   }
 
   @shown_beat = @furthest_beat()
+}
+
+// The order with one more member, if the dive can go on with that from the beat shown. One that
+// didn't fit the members so far would have no fate of its own for a link or the logbook to give.
+pub fn Recording.order_with(self, kind: Kind) -> Order? {
+  colony = @shown().colony
+  longer = try Order.of(colony.order + [kind])
+  if not @is_finished() and colony.fits(longer) { longer } else { none }
+}
+
+// Adds a member to the order if it can, and says whether it could. Later beats are dropped.
+pub fn Recording.add(edit self, kind: Kind) -> Bool {
+  longer = @order_with(kind) else return false
+  var again = Recording(@shown().sea, longer)
+  for _ in 0..@shown_beat { again.step() }
+  self = again
+  true
 }
