@@ -61,7 +61,6 @@ pub live logbook = if not @is_logbook_damaged {
 pub live order = Order.of(@beads.map(bead => bead.kind))
 pub live is_diving = @recording is some(recording) and not recording.is_finished()
 pub live is_playing = @is_replaying or (@is_diving and not @is_paused)
-pub live can_add = not @is_diving and @beads.size < longest_order
 pub live is_waiting = hold_release.running
 pub live can_release = not @is_diving and not @is_waiting
 
@@ -85,8 +84,15 @@ pub fn choose_sea(chosen: Sea) {
   @rival = none
 }
 
+pub fn can_add(kind: Kind) -> Bool {
+  if not @is_diving { return @beads.size < longest_order }
+  @is_paused and @recording is some(recording) and recording.order_with(kind) is not none
+}
+
+// An unfinished dive takes the member too, and so stays on the stage.
 pub fn add(kind: Kind) {
-  if not @can_add { return }
+  if not can_add(kind) { return }
+  if @is_diving and edit @recording is some(recording) { _ = recording.add(kind) }
   highest_id = @beads.map(bead => bead.id).max() else 0
   @beads.push(Bead { id: highest_id + 1, kind })
 }

@@ -9,12 +9,9 @@ pub view Dock() {
   <section class="dock" aria-label="Budding order" tabindex="-1">
     <header>
       <h2>"Budding order"</h2>
-      // Both hints always take up room, so that the buttons below don't move at the break.
+      // Every hint always takes up room, so the buttons below don't move at a pause or the break.
       <div class="hints">
-        <p class.idle={game.is_diving}>{@editing_hint}</p>
-        <p class.idle={not game.is_diving}>
-          "The lit member buds next. Point at the colony for a closer look."
-        </p>
+        for other in Hint.all { <p class.idle={other != @hint}>{wording(other)}</p> }
       </div>
     </header>
     if game.is_diving { <BuddingOrder/> } else { <Editor/> }
@@ -32,12 +29,39 @@ pub view Dock() {
   </section>
 }
 
-live editing_hint = if game.beads.is_empty() {
-  "Add at least one member."
-} else if game.beads.size < longest_order {
-  "It repeats as the colony grows. Drag to rearrange it."
+type Hint = empty | editing | full | playing | paused | only_first_fits | none_fits
+
+live is_full = game.beads.size == longest_order
+
+live hint: Hint = if game.is_diving and not game.is_paused {
+  :playing
+} else if @is_full {
+  :full
+} else if not game.is_diving {
+  if game.beads.is_empty() { :empty } else { :editing }
+} else if Kind.all.all(kind => game.can_add(kind)) {
+  :paused
+} else if Kind.all.any(kind => game.can_add(kind)) {
+  :only_first_fits
 } else {
-  "An order holds {longest_order} members at most."
+  :none_fits
+}
+
+// The words depend only on the order, so each hint keeps its size through a dive.
+fn wording(hint: Hint) -> Text {
+  first = game.beads.first()?.kind.name else "member"
+  slide_back = "Slide back to {founders.size + game.beads.size} m"
+  match hint {
+    :empty => "Add at least one member."
+    :editing => "It repeats as the colony grows. Drag to rearrange it."
+    :full => "An order holds {longest_order} members at most."
+    :playing => "The lit member buds next. Point at the colony for a closer look. "
+      + if @is_full { wording(:full) } else { "Pause to add a member." }
+    :paused => "The lit member buds next. While it’s paused, you can add a member to the end."
+    :only_first_fits =>
+      "The order has begun to repeat, so only a {first} fits. {slide_back} to add another kind."
+    :none_fits => "The order has begun to repeat, so no new member fits. {slide_back} to add one."
+  }
 }
 
 // The turn in the order that buds next, at the beat shown.
@@ -82,7 +106,7 @@ fn name_of(bead: Bead) -> Text {
   "{bead.kind.name} {turn + 1}"
 }
 
-// The order can't be changed during a dive.
+// No member can be removed or dragged during a dive.
 view BuddingOrder() {
   colony = game.shown_dive?.colony else return
 
@@ -101,7 +125,7 @@ view AddButtons() {
     <button
       class="add {kind.name}"
       aria-label="Add {kind.name}"
-      disabled={not game.can_add}
+      disabled={not game.can_add(kind)}
       on.click={game.add(kind)}
     >
       <Icon name={icons.plus}/>{kind.label}

@@ -28,12 +28,12 @@ test "an empty order can't be released, and a full one can't be added to" {
   expect tab.is_disabled("Release") and tab.is_visible("Add at least one member.")
 }
 
-test "the order and the sea are fixed until the colony is called back" {
+test "the order and the sea are fixed while a dive plays, until the colony is called back" {
   tab = open_game()
   tab.click("Release")
   expect tab.texts(css(".bead[aria-current=true]")) == ["Swimmer"]
   expect tab.texts(css(".hints p"))
-    == ["The lit member buds next. Point at the colony for a closer look."]
+    == ["The lit member buds next. Point at the colony for a closer look. Pause to add a member."]
   expect tab.is_disabled("Gulf Stream")
   expect tab.is_disabled("Add float") and tab.is_disabled("Clear")
   expect not tab.is_visible("Remove float 3")
@@ -97,12 +97,15 @@ test "at any width, no button that changes the order takes the place of one of t
   set_time_limit(180s)
   tab = open_game(each("/?order=F", "/?order=SSFOFFSSS"))
   editing = widths.map(width => boxes_at(tab, width, ".dock button:not(.primary)"))
+  adding = widths.map(width => boxes_at(tab, width, ".dock .add"))
   releasing = widths.map(width => boxes_at(tab, width, ".dock .primary")[0])
   tab.click("Release")
   tab.click("Pause")
   var unsafe_widths = Set<Int>()
   for index, width in widths {
-    for box in boxes_at(tab, width, ".dock button:enabled") {
+    // The pause enables the buttons that add a member, which do the same job after the break.
+    expect boxes_at(tab, width, ".dock .add") == adding[index]
+    for box in boxes_at(tab, width, ".dock button:enabled:not(.add)") {
       releases_again = box != tab.bounding_box("Resume") and box.overlaps(releasing[index])
       if releases_again or editing[index].any(it => it.overlaps(box)) { unsafe_widths.add(width) }
     }
