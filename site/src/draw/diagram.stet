@@ -5,7 +5,7 @@ import ../landmarks { companion }
 import ../member { Member }
 import ./camera { Camera }
 import ./paint {
-  Color, Pen, Point, bud_green, color_of, food_gold, hunger_red, label, label_width, mist,
+  Color, Label, Pen, Point, bud_green, color_of, food_gold, hunger_red, label_width, mist,
 }
 
 // One of the diagram's three bands. `most` units of food fill its height.
@@ -19,15 +19,21 @@ data Heading { subject: Text, most: Int, keys: List<(Text, Color)> }
 fn Heading.title(self) -> Text { "{@subject} (up to {@most.with_commas()} units)" }
 
 const line_height = 15.0
-const swatch_size = 9.0
 
-pub fn draw_diagram(pen: Pen, camera: Camera, colony: Colony) {
-  draw_lost_stretch(pen, camera, colony)
-  draw_captions(pen, camera, colony)
-  bands = start_bands(pen, camera, headings(colony.members))
-  draw_catches(pen, camera, bands[0], colony.members)
-  draw_flows(pen, camera, bands[1], colony.members)
-  draw_uses(pen, camera, bands[2], colony)
+// Where the diagram's parts go.
+pub type Diagram { pub readonly labels: List<Label>, bands: List<Band> = [] }
+
+pub fn Diagram.new(pen: Pen, camera: Camera, colony: Colony) -> Diagram {
+  var diagram = Diagram { labels: captions(pen, camera, colony) }
+  diagram.add_bands(pen, camera, headings(colony.members))
+  diagram
+}
+
+pub fn Diagram.draw(self, pen: Pen, camera: Camera, colony: Colony) {
+  for label in @labels { label.draw(pen) }
+  draw_catches(pen, camera, @bands[0], colony.members)
+  draw_flows(pen, camera, @bands[1], colony.members)
+  draw_uses(pen, camera, @bands[2], colony)
 }
 
 fn headings(members: [Member]) -> List<Heading> {
@@ -57,43 +63,39 @@ fn headings(members: [Member]) -> List<Heading> {
   ]
 }
 
-// Draws the headings, and shares the height that they leave among the bands.
-fn start_bands(pen: Pen, camera: Camera, all: [Heading]) -> List<Band> {
-  layouts = all.map(heading => key_places(pen, camera, heading))
-  depths = layouts.map(places => 26.0 + (places.last()?.y else 0.0))
+// Places the headings, and shares the height that they leave among the bands.
+fn Diagram.add_bands(edit self, pen: Pen, camera: Camera, all: [Heading]) {
+  layouts = all.map(heading => heading_labels(pen, camera, heading))
+  depths = layouts.map(labels => 26.0 + (labels.last()?.at.y else 0.0))
   height = (camera.height - camera.diagram_top() - 34.0 - depths.sum()) / F64(all.size)
-  var top = camera.diagram_top(), bands = List<Band>()
+  var top = camera.diagram_top()
   for row, heading in all {
-    label(pen, heading.title(), Point { x: camera.left(), y: top + 18.0 })
-    for index, (name, color) in heading.keys {
-      (x, y) = (layouts[row][index].x, top + 18.0 + layouts[row][index].y)
-      pen.fill_style = color.css(1)
-      pen.fill_rect(x, y - swatch_size, swatch_size, swatch_size)
-      label(pen, name, Point { x: x + swatch_size + 4.0, y })
+    for label in layouts[row] {
+      @labels.push(Label { ..label, at: Point { ..label.at, y: top + 18.0 + label.at.y } })
     }
 
     top += depths[row] + height
-    bands.push(Band { bottom: top, height, most: heading.most })
+    @bands.push(Band { bottom: top, height, most: heading.most })
   }
-
-  bands
 }
 
-// Where each entry of a key starts, with y counted from its title's line. They wrap as words do.
-fn key_places(pen: Pen, camera: Camera, heading: Heading) -> List<Point> {
-  var x = camera.left() + label_width(pen, heading.title()) + 12.0, y = 0.0, places = List<Point>()
-  for (name, _) in heading.keys {
-    width = swatch_size + 4.0 + label_width(pen, name)
-    if x + width > camera.width - 4.0 {
-      x = camera.left()
-      y += line_height
+// A title and then its key, with y counted from the title's line. The entries wrap as words do.
+fn heading_labels(pen: Pen, camera: Camera, heading: Heading) -> List<Label> {
+  title = Label { text: heading.title(), at: Point { x: camera.left(), y: 0.0 } }
+  var labels: List<Label> = [title]
+  var next = Point { x: camera.left() + title.area(pen).width + 12.0, y: 0.0 }
+  for (text, color) in heading.keys {
+    var entry = Label { text, at: next, swatch: color }
+    width = entry.area(pen).width
+    if next.x + width > camera.width - 4.0 {
+      entry.at = Point { x: camera.left(), y: next.y + line_height }
     }
 
-    places.push(Point { x, y })
-    x += width + 10.0
+    next = Point { ..entry.at, x: entry.at.x + width + 10.0 }
+    labels.push(entry)
   }
 
-  places
+  labels
 }
 
 // Draws a bar in a member's column, on top of `base` units that are already there.
@@ -139,7 +141,7 @@ fn draw_uses(pen: Pen, camera: Camera, band: Band, colony: Colony) {
   }
 }
 
-fn draw_lost_stretch(pen: Pen, camera: Camera, colony: Colony) {
+pub fn draw_lost_stretch(pen: Pen, camera: Camera, colony: Colony) {
   first_lost = colony.break_at else return
   (left, right) = (camera.x(F64(first_lost)), camera.x(F64(colony.meters())))
   top = camera.diagram_top()
@@ -150,16 +152,16 @@ fn draw_lost_stretch(pen: Pen, camera: Camera, colony: Colony) {
 }
 
 // The landmark's name goes at its front, unless "Broke off" needs that room.
-fn draw_captions(pen: Pen, camera: Camera, colony: Colony) {
-  first_lost = colony.break_at else return
+fn captions(pen: Pen, camera: Camera, colony: Colony) -> List<Label> {
+  first_lost = colony.break_at else return []
   middle = (camera.x(F64(first_lost)) + camera.x(F64(colony.meters()))) / 2.0
   at = Point { x: min(middle, camera.width - 32.0), y: camera.diagram_top() - 5.0 }
-  label(pen, "Broke off", at, color: hunger_red, align: :center)
+  broke_off = Label { text: "Broke off", at, color: hunger_red, align: :center }
   landmark = companion(colony.meters())
-  name = "{landmark.label}, {landmark.meters} m"
-  if camera.left() + label_width(pen, name) + 36.0 < at.x {
-    label(pen, name, Point { ..at, x: camera.left() })
+  text = "{landmark.label}, {landmark.meters} m"
+  if camera.left() + label_width(pen, text) + 36.0 < at.x {
+    [broke_off, Label { text, at: Point { ..at, x: camera.left() } }]
   } else {
-    label(pen, name, Point { ..at, x: camera.width - 6.0 }, align: :right)
+    [broke_off, Label { text, at: Point { ..at, x: camera.width - 6.0 }, align: :right }]
   }
 }

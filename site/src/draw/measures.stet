@@ -2,7 +2,7 @@
 import browser
 import ../landmarks { Landmark }
 import ./camera { Camera }
-import ./paint { Pen, Point, label, mist, mix }
+import ./paint { Label, Pen, Point, label, mist, mix }
 
 // A landmark is drawn to scale behind the colony, with its front level with the head. In the final
 // picture it's brighter, and it sinks if its masts would be cut off.
@@ -24,19 +24,45 @@ pub fn draw_landmark(pen: Pen, camera: Camera, landmark: Landmark, opacity: F64,
   pen.restore()
 }
 
-pub fn draw_ruler(pen: Pen, camera: Camera) {
-  spacing = [2, 5, 10].first_where(meters => F64(meters) * camera.pixels_per_meter() > 70.0) else 20
-  for meters in 0..camera.meters_in_view.to_int_clamped(0, 1000) {
-    (x, is_major) = (camera.x(F64(meters)), meters % spacing == 0)
-    pen.fill_style = mist.css(0.4)
-    pen.fill_rect(x, camera.height, 1, if is_major { -9 } else { -4 })
+// How many meters there are between the ruler's numbers.
+fn ruler_spacing(camera: Camera) -> Int {
+  [2, 5, 10].first_where(meters => F64(meters) * camera.pixels_per_meter() > 70.0) else 20
+}
+
+fn ruler_length(camera: Camera) -> Int { camera.meters_in_view.to_int_clamped(0, 1000) }
+
+pub fn ruler_labels(camera: Camera) -> List<Label> {
+  spacing = ruler_spacing(camera)
+  var labels = List<Label>()
+  for meters in 0..ruler_length(camera) by spacing {
+    x = camera.x(F64(meters))
 
     // The lens can squeeze two numbers together.
-    has_room = camera.x(F64(meters + spacing)) - x > 40.0 and x < camera.width - 20.0
-    if is_major and has_room {
-      label(pen, "{meters} m", Point { x, y: camera.height - 14.0 }, align: :center)
+    if camera.x(F64(meters + spacing)) - x > 40.0 and x < camera.width - 20.0 {
+      labels.push(Label {
+        text: "{meters} m",
+        at: Point { x, y: camera.height - 14.0 },
+        align: :center,
+      })
     }
   }
+
+  labels
+}
+
+pub fn draw_ruler(pen: Pen, camera: Camera) {
+  spacing = ruler_spacing(camera)
+  pen.fill_style = mist.css(0.4)
+  for meters in 0..ruler_length(camera) {
+    pen.fill_rect(
+      camera.x(F64(meters)),
+      camera.height,
+      1,
+      if meters % spacing == 0 { -9 } else { -4 },
+    )
+  }
+
+  for number in ruler_labels(camera) { number.draw(pen) }
 }
 
 // A shaft of light on the member that's being inspected.

@@ -3,7 +3,7 @@ import browser
 import ../sea { Layer, Sea }
 import ../water { Water, meters_ahead }
 import ./camera { Camera }
-import ./paint { Color, Pen, Point, dot, food_gold, fraction, glow, label, mist, scatter }
+import ./paint { Area, Color, Pen, Point, dot, food_gold, fraction, glow, label, mist, scatter }
 
 table tint(sea: Sea) -> Color {
   :monterey => Color(7, 42, 60)
@@ -19,6 +19,19 @@ pub fn draw_water(pen: Pen, camera: Camera, sea: Sea) {
   pen.fill_style = depths
   pen.fill_rect(0, 0, camera.width, camera.height)
   glow(pen, Point { x: camera.width * 0.6, y: -camera.height * 0.4 }, camera.height, mist, 0.2)
+}
+
+// Paints plain water over whatever has been drawn where this text is to go, and just around it.
+pub fn clear_behind(pen: Pen, camera: Camera, sea: Sea, texts: [Area]) {
+  pen.save()
+  pen.begin_path()
+  for text in texts {
+    pen.round_rect(text.left - 6.0, text.top - 1.0, text.width + 12.0, text.height + 2.0, 4)
+  }
+
+  pen.clip()
+  draw_water(pen, camera, sea)
+  pen.restore()
 }
 
 // Marine snow sinks slowly, and the nearer flakes go by faster.

@@ -81,3 +81,39 @@ pub fn label_width(pen: Pen, text: Str) -> F64 {
   pen.font = label_font
   pen.measure_text(text).width
 }
+
+pub data Area { left: F64, top: F64, width: F64, height: F64 }
+
+const swatch_size = 9.0
+
+// A label that's placed before it's drawn, so that what's behind it can be cleared. One in a key
+// starts with a swatch of its color.
+pub data Label {
+  text: Text,
+  at: Point,
+  color: Color = mist,
+  align: CanvasTextAlign = :left,
+  swatch: Color? = none,
+}
+
+fn Label.indent(self) -> F64 { if @swatch is none { 0.0 } else { swatch_size + 4.0 } }
+
+pub fn Label.draw(self, pen: Pen) {
+  if @swatch is some(color) {
+    pen.fill_style = color.css(1)
+    pen.fill_rect(@at.x, @at.y - swatch_size, swatch_size, swatch_size)
+  }
+
+  label(pen, @text, Point { ..@at, x: @at.x + @indent() }, color: @color, align: @align)
+}
+
+pub fn Label.area(self, pen: Pen) -> Area {
+  width = @indent() + label_width(pen, @text)
+  overhang = match @align {
+    :center => width / 2.0
+    :right => width
+    else => 0.0
+  }
+
+  Area { left: @at.x - overhang, top: @at.y - 11.0, width, height: 15.0 }
+}

@@ -1,5 +1,7 @@
 // The figures and the running commentary that float over the sea.
+import browser
 import ../dive { Condition, Dive }
+import ../draw/paint { Area }
 import ../game
 import ../growth { Growth }
 import ../landmarks { next_to_outgrow }
@@ -20,6 +22,25 @@ pub view Gauges() {
       }
     }
   </div>
+}
+
+// Where each line of the gauges' text lies on the canvas that's behind them.
+pub fn gauge_areas(canvas: HTMLCanvasElement) -> List<Area> {
+  (origin, range) = (canvas.get_bounding_client_rect(), document.create_range())
+  var areas = List<Area>()
+  for element in document.query_selector_all(".gauges :is(p, dt, dd)") {
+    range.select_node_contents(element)
+    for line in range.get_client_rects() {
+      areas.push(Area {
+        left: line.x - origin.x,
+        top: line.y - origin.y,
+        width: line.width,
+        height: line.height,
+      })
+    }
+  }
+
+  areas
 }
 
 view DiveGauges(dive: Dive) {

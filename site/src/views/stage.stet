@@ -11,9 +11,9 @@ import ../member { Member }
 import ../order { founders, kind_at }
 import ../water { Water }
 import ../landmarks { Landmark, next_to_outgrow }
-import ../draw/diagram { draw_diagram }
+import ../draw/diagram { Diagram, draw_lost_stretch }
 import ../draw/measures
-import ./gauges { Gauges }
+import ./gauges { Gauges, gauge_areas }
 import ./inspector { Inspector }
 
 // Before a release, the stage shows how this many members would hang. They run well past its edge,
@@ -164,9 +164,18 @@ fn draw_dive(pen: Pen, camera: Camera, scene: Scene, dive: Dive) {
   ocean.draw_layers(pen, camera)
   ocean.draw_prey(pen, camera, dive.sea, dive.water, drifted, scene.seconds)
   pen.global_alpha = scene.aftermath()
-  if dive.is_over() { draw_diagram(pen, camera, dive.colony) }
+  if dive.is_over() { draw_ending(pen, camera, dive) }
   pen.global_alpha = 1
   if @inspected is some(place) { measures.draw_spotlight(pen, camera, place) }
   measures.draw_ruler(pen, camera)
   draw_chain(pen, camera, scene, dive.colony.members, dive.colony.break_at, game.beat_fraction)
+}
+
+// A ship is too tall to fit between the lines of text, so it passes behind them. So does the break.
+fn draw_ending(pen: Pen, camera: Camera, dive: Dive) {
+  diagram = Diagram(pen, camera, dive.colony)
+  areas = (diagram.labels + measures.ruler_labels(camera)).map(label => label.area(pen))
+  draw_lost_stretch(pen, camera, dive.colony)
+  ocean.clear_behind(pen, camera, dive.sea, areas + gauge_areas(pen.canvas))
+  diagram.draw(pen, camera, dive.colony)
 }

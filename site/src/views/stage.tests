@@ -356,3 +356,56 @@ test "the end of the diagram's key is in the picture, on a laptop and on a phone
   row = List.filled_by(min(width, 900) / 7, step => tab.color_at(css("#sea"), F64(step * 7), y))
   for color in [bud_green, food_gold, hunger_red] { expect row.any(pixel => is_near(pixel, color)) }
 }
+
+// Plain water shades evenly, so a step from one pixel to the next is a line or an edge.
+fn is_crossed(tab: BrowserTab, left: Int, right: Int, y: F64) -> Bool {
+  row = List.filled_by(right - left, step => tab.color_at(css("#sea"), F64(left + step), y))
+  for step in 1..row.size {
+    (one, next) = (row[step - 1], row[step])
+    if max((one.r - next.r).abs(), (one.g - next.g).abs()) > 6 { return true }
+  }
+
+  false
+}
+
+fn final_picture(letters: Str, width: Int, height: Int) -> BrowserTab {
+  tab = open_game("/?order={letters}")
+  tab.set_reduced_motion(true)
+  tab.resize(width, height)
+  dive_to_the_end(tab)
+  for label in ["Logbook", "Open {letters}"] { tab.click(label) }
+  wait(250ms)
+  tab
+}
+
+// Each row of pixels runs along the top of some letters, where a line used to cross them.
+test "no landmark's outline runs through the gauges, its own name or the first title" {
+  set_time_limit(120s)
+  (letters, name_end) = each(("SSOFFF", 150), ("SFFO", 132))
+  tab = final_picture(letters, 1280, 720)
+  (sea, goal) = (tab.bounding_box(css("#sea")), tab.bounding_box(css(".goal")))
+  expect not is_crossed(tab, 165, 238, goal.y - sea.y + 3.0)
+  expect not is_crossed(tab, 46, name_end, diagram_top(tab) - 16.0)
+  expect not is_crossed(tab, 70, 190, diagram_top(tab) + 7.0)
+
+  // The rigging goes on above the goal, and the hull below the name.
+  expect is_crossed(tab, 185, 238, goal.y - sea.y - 6.0)
+  expect is_crossed(tab, 60, 180, diagram_top(tab) + 3.0)
+}
+
+test "the break's red line runs beside the bars, and not through a title, a key or a number" {
+  set_time_limit(120s)
+
+  // Each has the tops of some text that's in the line's way, counted up from the picture's foot.
+  (letters, width, height, first_lost, length, tops) = each(
+    ("SSSSSSSSFF", 390, 844, 5.0, 11, [226.0, 170.0, 98.0, 83.0, 25.0][..]),
+    ("SSSSSSSSFF", 1280, 720, 5.0, 11, [163.0, 95.0][..]),
+    ("SSOFFF", 390, 844, 75.0, 79, [170.0, 98.0, 83.0][..]),
+    ("SFFO", 1280, 720, 44.0, 49, [25.0][..]),
+  )
+  tab = final_picture(letters, width, height)
+  foot = tab.bounding_box(css("#sea")).height
+  x = x_after_break(tab, first_lost, length).to_int_clamped(0, width)
+  for top in tops { expect not is_crossed(tab, x - 2, x + 4, foot - top) }
+  for y in [diagram_top(tab) + 4.0, foot - 30.0] { expect is_crossed(tab, x - 2, x + 4, y) }
+}
