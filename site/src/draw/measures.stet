@@ -4,16 +4,18 @@ import ../landmarks { Landmark }
 import ./camera { Camera }
 import ./paint { Label, Pen, Point, label, mist, mix }
 
+// In pixels, how far down the gauges' text reaches when none of it wraps.
+const gauges_text_depth = 72.0
+
 // A landmark is drawn to scale behind the colony, with its front level with the head. In the final
-// picture it's brighter, and it sinks if its masts would be cut off.
+// picture it's brighter.
 pub fn draw_landmark(pen: Pen, camera: Camera, landmark: Landmark, opacity: F64, aftermath: F64) {
   if opacity < 0.01 { return }
   scale = F64(landmark.meters) * camera.pixels_per_meter() / 100.0
   shape = Path2D(outline(landmark))
-  final_y = (rise(landmark) * scale + 4.0).clamp(camera.height * 0.33, camera.height * 0.7)
   strength = opacity * mix(1.0, 1.8, aftermath)
   pen.save()
-  pen.translate(camera.x(0.0), mix(camera.height * 0.4, final_y, aftermath))
+  pen.translate(camera.x(0.0), mix(camera.height * 0.4, final_y(camera, landmark, scale), aftermath))
   pen.scale(scale, scale)
   pen.line_width = 1.0 / scale
   pen.fill_style = mist.css(0.06 * strength)
@@ -22,6 +24,13 @@ pub fn draw_landmark(pen: Pen, camera: Camera, landmark: Landmark, opacity: F64,
   pen.stroke(shape)
   pen.stroke(Path2D(details(landmark)))
   pen.restore()
+}
+
+// It rises off the captions as far as the gauges let it, and sinks if its masts would be cut off.
+fn final_y(camera: Camera, landmark: Landmark, scale: F64) -> F64 {
+  (above, below) = (rise(landmark) * scale, draft(landmark) * scale)
+  between_text = max(camera.lane_y(1.0) - below, gauges_text_depth + above)
+  (above + 4.0).clamp(min(between_text, camera.height * 0.33), camera.height * 0.7)
 }
 
 // How many meters there are between the ruler's numbers.
@@ -121,6 +130,15 @@ table rise(landmark: Landmark) -> F64 {
   :calypso         => 29.0
   :challenger      => 31.0
   :falkor          => 26.0
+}
+
+// How far each reaches below it.
+table draft(landmark: Landmark) -> F64 {
+  :squid      => 7.2
+  :whale      => 13.0
+  :calypso    => 6.0
+  :challenger => 5.0
+  :falkor     => 5.5
 }
 
 table details(landmark: Landmark) -> Str {

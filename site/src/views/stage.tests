@@ -409,3 +409,15 @@ test "the break's red line runs beside the bars, and not through a title, a key 
   for top in tops { expect not is_crossed(tab, x - 2, x + 4, foot - top) }
   for y in [diagram_top(tab) + 4.0, foot - 30.0] { expect is_crossed(tab, x - 2, x + 4, y) }
 }
+
+test "on a laptop the squid and the whale fit between the lines of text, so none of them is hidden" {
+  set_time_limit(120s)
+
+  // Each has a fin or a flipper that ends just above the caption or the title below it.
+  (letters, left, right, end) = each(("SSSSSSSSFF", 115, 165, -18.0), ("SFO", 305, 365, 7.0))
+  tab = final_picture(letters, 1280, 720)
+  expect is_crossed(tab, left, right, diagram_top(tab) + end - 6.0)
+  for below in [0.0, 16.0] {
+    expect not is_crossed(tab, left, right, diagram_top(tab) + end + below)
+  }
+}
