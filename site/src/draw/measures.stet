@@ -15,7 +15,10 @@ pub fn draw_landmark(pen: Pen, camera: Camera, landmark: Landmark, opacity: F64,
   shape = Path2D(outline(landmark))
   strength = opacity * mix(1.0, 1.8, aftermath)
   pen.save()
-  pen.translate(camera.x(0.0), mix(camera.height * 0.4, final_y(camera, landmark, scale), aftermath))
+  pen.translate(
+    camera.x(0.0),
+    mix(camera.height * 0.4, final_y(camera, landmark, scale), aftermath),
+  )
   pen.scale(scale, scale)
   pen.line_width = 1.0 / scale
   pen.fill_style = mist.css(0.06 * strength)

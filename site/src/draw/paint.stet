@@ -96,7 +96,9 @@ pub data Label {
   swatch: Color? = none,
 }
 
-fn Label.indent(self) -> F64 { if @swatch is none { 0.0 } else { swatch_size + 4.0 } }
+fn Label.indent(self) -> F64 {
+  if @swatch is none { 0.0 } else { swatch_size + 4.0 }
+}
 
 pub fn Label.draw(self, pen: Pen) {
   if @swatch is some(color) {
