@@ -1,14 +1,15 @@
 // What one beat has to do, as the difference between a dive before it and after it. `Dive.step`
 // claims all of this. None of it runs, and it mustn't be merged with the code that it checks.
 import ./colony { Colony, bud_cost, has_budded }
-import ./dive { Dive }
+import ./dive { Dive, beats_per_bud }
 import ./member {
   Member, appetite, has_caught, has_lived_a_beat, meal_size, next_hunger, patience, reel_beats,
 }
 import ./sea { Layer, swarm_ends_at }
-import ./stem { breaks_at, ends_starving_trio, fair_share, has_traded }
+import ./stem { break_has_one_place, breaks_at, ends_starving_trio, fair_share, has_traded }
 import ./water { has_lost_one, meters_ahead, meters_behind }
 
+part proofs/adding
 part proofs/beat
 part proofs/ending
 
@@ -107,6 +108,13 @@ pub spec fn Beat.brings_prey_only_in_the_swarm(self) -> Bool {
   farthest = @after.water.meters[0]
   if @meters_moved() == 0 { return farthest == @before.water.meters[0] }
   @after.beat < swarm_ends_at or farthest.is_empty()
+}
+
+// New prey depends only on the water, the speed and the beat.
+pub spec fn Beat.throws_the_dice_once(self) -> Bool {
+  if not (@before.water.after_drift(@before.speed(), @after.beat) returns _) { return false }
+  drifted = @before.water.after_drift(@before.speed(), @after.beat)
+  @after.water.has_dice_of(drifted) and @after.water.meters[0] == drifted.meters[0]
 }
 
 // Each pair of neighbors shares just once, and nothing goes past the last member.

@@ -67,6 +67,8 @@ pub fn Colony.is_lost(self, place: Int) -> Bool { @break_at is some(first) and p
 
 // Whether another order would have budded these same members.
 pub fn Colony.fits(self, other: Order) -> Bool {
+  claim result == every place, member in @members { member.kind == kind_at(other, place) }
+
   for place, member in @members {
     if member.kind != kind_at(other, place) { return false }
   }

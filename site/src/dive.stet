@@ -76,6 +76,7 @@ pub fn Dive.step(edit self) {
   claim if runs { Beat(old self, self).turns_prey_into_food(old @sags()) }
   claim if runs { Beat(old self, self).spares_prey_out_of_reach() }
   claim if runs { Beat(old self, self).brings_prey_only_in_the_swarm() }
+  claim if runs { Beat(old self, self).throws_the_dice_once() }
   claim if runs { Beat(old self, self).passes_food_once() }
   claim if runs { Beat(old self, self).moves_no_unit_twice() }
   claim if runs { Beat(old self, self).serves_each_meal_once() }
@@ -158,6 +159,8 @@ fn Dive.drift(edit self) {
   claim @water.drifted == old @water.drifted + old @speed()
   claim @water.drifted > old @water.drifted
   claim Beat(old self, self).brings_prey_only_in_the_swarm()
+  claim (old @water).after_drift(old @speed(), @beat) returns _
+  claim identical(@water, old @water.after_drift(@speed(), @beat))
   claim every place in 1 - meters_ahead..meters_behind {
     @water.below(place) == Beat(old self, self).prey_brought(place)
   }
@@ -187,7 +190,7 @@ fn Dive.bud(edit self) {
 }
 
 fn Dive.fish(edit self) {
-  claim @colony.members.size == old @colony.members.size
+  claim @colony.members.size == old @colony.members.size and @water.has_dice_of(old @water)
   claim every place, sag in old @sags() {
     beat.has_fished(old self, self, place, beat.layer_fished(sag))
   }

@@ -1,7 +1,7 @@
 // Every beat of a dive that has been played, and which of them is being shown.
 import ./beat { Beat }
 import ./dive { Dive, beats_per_bud }
-import ./order { Kind, Order }
+import ./order { Kind, Order, founders, kind_at, longest_order }
 import ./sea { Sea }
 
 pub type Recording {
@@ -15,6 +15,16 @@ pub type Recording {
   claim every beat, dive in @beats {
     dive.beat == beat and identical(dive, @beats[0].after_beats(beat))
   }
+  // Every beat has the same sea and order, and the colony never gets shorter.
+  claim every beat, dive in @beats {
+    dive.sea == @beats[0].sea
+      and dive.colony.order == @beats[0].colony.order
+      and every earlier in 0..beat {
+        @beats[earlier].colony.members.size <= dive.colony.members.size
+      }
+  }
+  // Each beat before the last has been played on from, without a panic.
+  claim every beat in 0..@beats.size - 1 { @beats[beat].stepped() returns _ }
   // Only the last beat can have the break.
   claim every beat in 0..@beats.size - 1 { not @beats[beat].is_over() }
 
@@ -108,6 +118,22 @@ pub fn Recording.finish(edit self) {
 // The order with one more member, if the dive can go on with that from the beat shown. One that
 // didn't fit the members so far would have no fate of its own for a link or the logbook to give.
 pub fn Recording.order_with(self, kind: Kind) -> Order? {
+  spec written = @shown().colony.order
+  spec members = @shown().colony.members
+  claim if result is some(longer) { longer == written + [kind] }
+  claim (result is not none)
+    == (not @is_finished() and written.size < longest_order and every place, member in members {
+      place < founders.size
+        or member.kind == (written + [kind])[(place - founders.size) % (written.size + 1)]
+    })
+
+  // Any member can be added until the order begins to repeat.
+  claim if not @is_finished()
+      and written.size < longest_order
+      and members.size <= founders.size + written.size {
+    result is not none
+  }
+
   colony = @shown().colony
   longer = try Order.of(colony.order + [kind])
   if not @is_finished() and colony.fits(longer) { longer } else { none }
@@ -115,9 +141,36 @@ pub fn Recording.order_with(self, kind: Kind) -> Order? {
 
 // Adds a member to the order if it can, and says whether it could. Later beats are dropped.
 pub fn Recording.add(edit self, kind: Kind) -> Bool {
+  claim result == (old @order_with(kind) is not none)
+  claim if not result { identical(self, old self) }
+  claim if result {
+    @shown_beat == old @shown_beat and @beats.size == @shown_beat + 1
+  }
+
+  claim if result {
+    every dive in @beats { dive.colony.order == old @order_with(kind) }
+  }
+
+  // Nothing that has already happened changes, and the dive is still unfinished.
+  claim every at, dive in @beats { beat.are_alike(dive, old @beats[at]) }
+  claim if result { not @is_finished() }
+
   longer = @order_with(kind) else return false
   var again = Recording(@shown().sea, longer)
-  for _ in 0..@shown_beat { again.step() }
+  for played in 0..@shown_beat {
+    invariant again.shown_beat == played and again.beats.size == played + 1
+    invariant every at, dive in again.beats {
+      dive.colony.order == longer and beat.are_alike(dive, @beats[at])
+    }
+
+    prove identical(@beats[played + 1], @beats[played].stepped())
+    prove @beats[played + 1].colony.fits(longer)
+    spec before = again.shown()
+    again.step()
+    prove identical(again.beats[played + 1], before.stepped())
+    proof beat.steps_alike(@beats[played], before)
+  }
+
   self = again
   true
 }

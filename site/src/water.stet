@@ -55,6 +55,9 @@ pub spec fn has_lost_one(before: [Layer], after: [Layer], taken: Layer) -> Bool 
   before.find(taken) is some(found) and after == before.without(found)
 }
 
+// Whether the same prey is still to come.
+pub spec fn Water.has_dice_of(self, other: Water) -> Bool { identical(@dice, other.dice) }
+
 // Takes the prey from a layer below the member at `place`, and says whether there was any.
 pub fn Water.take_prey(edit self, place: Int, layer: Layer) -> Bool {
   claim result == (old self).prey_at(place).has(layer)
@@ -66,7 +69,7 @@ pub fn Water.take_prey(edit self, place: Int, layer: Layer) -> Bool {
     }
   }
 
-  claim @sea == old @sea and @drifted == old @drifted
+  claim @sea == old @sea and @drifted == old @drifted and @has_dice_of(old self)
 
   edit layers = @meters[meters_ahead + place]
   found = layers.find(layer) else return false
@@ -94,4 +97,10 @@ pub fn Water.drift(edit self, speed: Speed, beat: Int) -> Bool {
   @meters.insert(0, stock_meter(edit @dice, @sea, swarm_at(beat)))
   @meters.truncate(meters_followed)
   true
+}
+
+pub fn Water.after_drift(self, speed: Speed, beat: Int) -> Water {
+  var later = self
+  _ = later.drift(speed, beat)
+  later
 }
