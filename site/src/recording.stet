@@ -15,18 +15,23 @@ pub type Recording {
   claim every beat, dive in @beats {
     dive.beat == beat and identical(dive, @beats[0].after_beats(beat))
   }
-  // Every beat has the same sea and order, and the colony never gets shorter.
-  claim every beat, dive in @beats {
-    dive.sea == @beats[0].sea
-      and dive.colony.order == @beats[0].colony.order
-      and every earlier in 0..beat {
-        @beats[earlier].colony.members.size <= dive.colony.members.size
-      }
-  }
-  // Each beat before the last has been played on from, without a panic.
-  claim every beat in 0..@beats.size - 1 { @beats[beat].stepped() returns _ }
+  claim are_one_dive(@beats)
   // Only the last beat can have the break.
   claim every beat in 0..@beats.size - 1 { not @beats[beat].is_over() }
+
+// The beats share a sea and an order, the colony never gets shorter, and each beat before the last
+// has been played on from without a panic.
+spec fn are_one_dive(beats: [Dive]) -> Bool {
+  opaque
+  every beat, dive in beats {
+    dive.sea == beats[0].sea
+      and dive.colony.order == beats[0].colony.order
+      and (every earlier in 0..beat {
+        beats[earlier].colony.members.size <= dive.colony.members.size
+      })
+      and (beat == beats.size - 1 or dive.stepped() returns _)
+  }
+}
 
 pub fn Recording.new(sea: Sea, order: Order) -> Recording {
   claim result.beats.size == 1 and identical(result.beats[0], Dive(sea, order))
@@ -167,7 +172,6 @@ pub fn Recording.add(edit self, kind: Kind) -> Bool {
     prove @beats[played + 1].colony.fits(longer)
     spec before = again.shown()
     again.step()
-    prove identical(again.beats[played + 1], before.stepped())
     proof beat.steps_alike(@beats[played], before)
   }
 

@@ -27,10 +27,6 @@ proof fn fish_alike(one: Beat, other: Beat, sags: [Int]) {
       and member_at(one.after, place).reeling == member_at(other.after, place).reeling
       and one.after.water.below(place) == other.after.water.below(place)
   }
-
-  prove every place in 0..one.places() {
-    one.fishes(place, sags[place]) and other.fishes(place, sags[place])
-  }
 }
 
 proof fn leave_the_same_water(one: Beat, other: Beat) {
@@ -43,17 +39,6 @@ proof fn leave_the_same_water(one: Beat, other: Beat) {
   require one.after.water.has_dice_of(other.after.water)
     and one.after.water.meters[0] == other.after.water.meters[0]
   claim identical(one.after.water, other.after.water)
-
-  prove every place in 1 - meters_ahead..meters_behind {
-    one.after.water.below(place) == other.after.water.below(place)
-  }
-
-  prove every index, prey in one.after.water.meters {
-    prey == one.after.water.below(index - meters_ahead)
-      and other.after.water.meters[index] == other.after.water.below(index - meters_ahead)
-  }
-
-  prove one.after.water.meters == other.after.water.meters
 }
 
 proof fn share_alike(one: Beat, other: Beat) {
@@ -64,12 +49,6 @@ proof fn share_alike(one: Beat, other: Beat) {
     one.passed_behind(place) == other.passed_behind(place)
       and one.held_after_passing(place) == other.held_after_passing(place)
   }
-
-  prove every place in 0..one.places() {
-    one.held_before_passing(place) == other.held_before_passing(place)
-  }
-
-  prove every place in 0..one.places() { one.passed_behind(place) == other.passed_behind(place) }
 }
 
 proof fn leave_the_same_members(one: Beat, other: Beat, is_due: Bool) {
