@@ -19,8 +19,8 @@ claim never uses Colony.pass_food except [Dive.step]
 claim never uses Colony.eat except [Dive.step]
 claim never uses Colony.bud except [Dive.step]
 
-// The logbook is only saved by skipping or playing to a break. Looking back, replaying, opening and
-// comparing can't reach it.
+// The logbook is only saved by skipping or playing to a break. Adding a member, looking back,
+// replaying, opening and comparing can't reach it.
 claim never uses Storage.set except [game.log_if_over]
 claim never uses game.log_if_over except [game.skip_to_break, game.keep_time]
 
