@@ -52,3 +52,47 @@ fault in a dive's rules or in adding a member. I tried no other browser, real ph
   above a report in which 418 of 967 krill got away. SFSSFOSSO in the Gulf Stream is told "Food had
   to cross 2 members with no feeder among them. Try a shorter gap", though the founders alone have
   such a gap. 180 orders are told that.
+
+## 2027-01-08, a second look, of c0ca675
+
+The code is the same, so the bugs above are still open. In Chromium I tried what that review left
+out: the ticket's cases 6 and 7, editing and dragging by finger, the lens, tablets, a phone on its
+side, large text, high contrast, Back, blocked and cleared storage, copying a link, and logbooks of
+up to 3,000 dives. I played 648 dives on the page, with 1,291 members added in pauses. No addition
+changed the figures shown or the logbook, and each dive ended as the native build's does. In 5,000
+random actions, the order, slider, lit member, report and logbook stayed in step. I found no wrong
+score, lost dive or panic. Touch was emulated, and I tried no other browser or screen reader.
+
+### Bugs, worst first
+
+1. **On a phone, a second tap on "+ Swimmer" removes the swimmer that the first one added.**
+   - Input: on a touch screen 390 px wide, open `?order=SSFOF`. Tap the middle of "+ Swimmer" twice,
+     in the same spot, about half a second apart.
+   - Right: SSFOFSS, since each tap on that button adds a swimmer.
+   - Seen: SSFOFS, and then SSFOF. The sixth member starts a new row, the buttons drop 77 px, and
+     its × is now under the finger. From an empty order, seven such taps leave five swimmers. It's
+     the same at 412 and 430 px, and at 360 px for the ninth member. A second tap on "+ Feeder" or
+     "+ Float" does nothing. Adding the sixth member in a pause moves Resume as far.
+2. **During a dive, pointing at a low-hanging feeder doesn't show it.**
+   - Input: in a window of 1366 by 768, release F in Monterey Canyon, and slide back to beat 50.
+     Point at the bright middle of each of the last three feeders, such as x 673, y 323.
+   - Right: README.md says "Point at a member … to magnify it and read its account".
+   - Seen: no lens and no account for those three. The feeders ahead of them work, and so does the
+     stem just above them. Once the dive is finished, the same three spots work at the same beat.
+
+### For the owner to decide
+
+- **On a small phone you can't watch the colony and reach Pause.** With 390 by 664 px to show the
+  page in, and ten members, scrolling down to Release puts the length and most of the chain off the
+  top, and the dive then starts out of sight.
+- **A scroll that starts on the slider moves it.** On a phone it lies between the picture and the
+  buttons. Scrolling from there up to the picture paused SFO, and took it from beat 31 to beat 9.
+- **A cleared order comes back as SFO after a reload,** though README.md says that a reload brings
+  the order back. A test expects this, since it counts `?order=` as a mangled link.
+- **With the browser's text at 24 px, the final picture's colony runs into the gauges.** Finish
+  SSSSSSSSFF at 1440 by 900, and the head's float lies across "To outgrow". The lost piece, which
+  README.md says is clear of text, was clear in the dives that I tried.
+- **In a light high-contrast theme, looking back loses its marks.** A finished dive has no lit
+  member, and the chart's mark for the beat shown can't be seen.
+- **The advice can ask for what isn't allowed.** SSFOFFSSSF in Monterey Canyon is told "Try adding
+  or moving just one member", though it already has ten.
