@@ -261,3 +261,53 @@ test "Open ends a replay, mends no damaged logbook, and is unavailable in an unf
   for label in ["Release", "Logbook", "Pause"] { tab.click(label) }
   expect tab.is_disabled("Open SFO") and tab.is_disabled("Use SFO")
 }
+
+fn finish(tab: BrowserTab, letters: Str) {
+  write_order(tab, letters)
+  dive_to_the_end(tab)
+}
+
+fn says_unsaved(tab: BrowserTab) -> Bool {
+  tab.has_text(css("body"), "Your changes couldn't be saved on this device.")
+}
+
+// Saves SSF, and then fails to save SFO. The storage is left full.
+fn open_after_failed_save() -> BrowserTab {
+  tab = open_game()
+  finish(tab, "SSF")
+  tab.set_storage_full(true)
+  finish(tab, "SFO")
+  expect says_unsaved(tab)
+  tab.click("Dismiss")
+  wait(1s)
+  expect not says_unsaved(tab)
+  tab
+}
+
+test "once there's room after a failed save, the next dive's save keeps both tabs' dives" {
+  set_time_limit(120s)
+  first = open_after_failed_save()
+  first.set_storage_full(false)
+  second = open_game()
+  finish(second, "F")
+  second.close()
+  finish(first, "SFOFFF")
+  expect lengths_in(first, "Monterey Canyon") == ["61 m", "43 m", "32 m", "21 m"]
+  first.reload()
+  expect lengths_in(first, "Monterey Canyon") == ["61 m", "43 m", "32 m", "21 m"]
+  expect first.is_visible("Your record here is 61 m.")
+}
+
+test "a second dive that can't be saved brings the notice back, and a save takes it away" {
+  set_time_limit(120s)
+  tab = open_after_failed_save()
+  finish(tab, "SFFO")
+  wait(1s)
+  expect says_unsaved(tab)
+  tab.set_storage_full(false)
+  finish(tab, "F")
+  wait(1s)
+  expect not says_unsaved(tab)
+  tab.reload()
+  expect lengths_in(tab, "Monterey Canyon") == ["49 m", "43 m", "32 m", "21 m"]
+}
