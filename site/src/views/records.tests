@@ -1,3 +1,4 @@
+import random
 import test_tabs { BrowserTab, becomes_true, css, open_blank_tab, role, wait }
 import ../helpers {
   dive_to_the_end, headline, logbook_text, open_game, shown_order, slide_to, slider_label,
@@ -310,4 +311,57 @@ test "a second dive that can't be saved brings the notice back, and a save takes
   expect not says_unsaved(tab)
   tab.reload()
   expect lengths_in(tab, "Monterey Canyon") == ["49 m", "43 m", "32 m", "21 m"]
+}
+
+fn listed_orders(tab: BrowserTab) -> List<Text> {
+  tab.click("Logbook")
+  tab.texts(css("td .letters")).map(letters => letters.replace(" ", "")).sorted()
+}
+
+// The model is the dives that are safe, and those that each tab has said it couldn't save.
+test "a listed dive survives a reload unless the page said so, whatever two tabs do" {
+  set_time_limit(180s)
+  var dice = random.new(each(1, 2, 3, 4))
+  tabs = [open_with_logbook(logbook_text([monterey_32])), open_game()]
+  orders = ["S", "F", "O", "SS", "SO", "FO", "OF", "OO"]
+  var safe: List<Text> = ["SFO"], unsaved = List.filled(2, List<Text>())
+  var is_damaged = false, damaged_texts = List<Text>()
+  for _ in 0..14 {
+    who = dice.below(2)
+    tab = tabs[who]
+    match dice.below(8) {
+      0 => {
+        tab.reload()
+        unsaved[who].clear()
+      }
+      1 => if not is_damaged {
+        saved = tab.stored(:local, "logbook") else panic("the logbook has gone")
+        damaged_texts.push(saved + ",")
+        tab.store(:local, "logbook", saved + ",")
+        is_damaged = true
+      }
+      else => {
+        (letters, is_full) = (orders[dice.below(orders.size)], dice.below(2) == 0)
+        tab.set_storage_full(is_full)
+        finish(tab, letters)
+        tab.set_storage_full(false)
+        unsaved[who].push(letters)
+        expect says_unsaved(tab) == is_full
+        if is_full {
+          tab.click("Dismiss")
+        } else {
+          safe.append(replace(edit unsaved[who], []))
+          is_damaged = false
+        }
+      }
+    }
+
+    wait(500ms)
+    for index, other in tabs {
+      expect listed_orders(other) == Set.of(safe + unsaved[index]).keys().sorted()
+      expect other.is_visible(warning) == is_damaged and not says_unsaved(other)
+    }
+  }
+
+  expect damaged_texts.all(text => is_in_storage(tabs[0], text))
 }
