@@ -186,6 +186,15 @@ test "an open tab keeps the dives that it has read, if the saved logbook is then
   expect lengths_in(tab, "Ningaloo Deep") == ["93 m"] and is_in_storage(tab, "ruined")
 }
 
+test "repeating the latest dive saves it, if the saved logbook has been ruined since" {
+  tab = open_with_logbook(logbook_text([ningaloo_93, monterey_32]))
+  tab.store(:local, "logbook", "ruined")
+  dive_to_the_end(tab)
+  tab.reload()
+  expect lengths_in(tab, "Monterey Canyon") == ["32 m"] and not tab.is_visible(warning)
+  expect lengths_in(tab, "Ningaloo Deep") == ["93 m"] and is_in_storage(tab, "ruined")
+}
+
 test "another tab's later length replaces this tab's, even beside a damaged entry" {
   tab = open_with_logbook(logbook_text([monterey_32.replace("32", "50")]))
   tab.store(:local, "logbook", logbook_text([arctic_9, monterey_32]))
