@@ -53,6 +53,28 @@ pub fn Logbook.with_missing(self, other: Logbook) -> Logbook {
   Logbook { entries: @entries + missing }
 }
 
+// Adds the dives of `newer`, each in place of any entry for its order in its sea.
+pub fn Logbook.with_newer(self, newer: Logbook) -> Logbook {
+  claim every entry in newer.entries { result.entries.has(entry) }
+  claim every entry in @entries { result.entries.has(entry) or newer.has_order_of(entry) }
+
+  // No dive is made up, left beside the one that replaces it, or listed again.
+  claim every entry in result.entries {
+    newer.entries.has(entry) or (@entries.has(entry) and not newer.has_order_of(entry))
+  }
+
+  claim every entry in result.entries {
+    source = if newer.has_order_of(entry) { newer } else { self }
+    result.entries.count(it => it == entry) <= source.entries.count(it => it == entry)
+  }
+
+  Logbook { entries: @entries.filter(it => not newer.has_order_of(it)) + newer.entries }
+}
+
+fn Logbook.has_order_of(self, entry: Entry) -> Bool {
+  @entries.any(it => it.sea == entry.sea and it.order == entry.order)
+}
+
 // An order has one entry for each sea, since it always has the same fate there.
 pub fn Logbook.record(edit self, entry: Entry) {
   claim @entries.count(it => it.sea == entry.sea and it.order == entry.order) == 1
