@@ -374,3 +374,31 @@ test "a listed dive survives a reload unless the page said so, whatever two tabs
 
   expect damaged_texts.all(text => is_in_storage(tabs[0], text))
 }
+
+fn edit_saved_text(tab: BrowserTab, changes: [(Str, Str)]) -> Text {
+  var text = tab.stored(:local, "logbook") else panic("nothing has been saved")
+  for (before, after) in changes { text = text.replace(before, after) }
+  tab.store(:local, "logbook", text)
+  tab.reload()
+  text
+}
+
+test "a logbook whose list has the wrong name is damaged, and loses no dive" {
+  set_time_limit(120s)
+  tab = open_game()
+  for letters in ["SFO", "F"] { finish(tab, letters) }
+  damaged = edit_saved_text(tab, [("entries", "entriez")])
+  expect lengths_in(tab, "Monterey Canyon") == ["32 m", "21 m"] and tab.is_visible(warning)
+  finish(tab, "SFFO")
+  tab.reload()
+  expect lengths_in(tab, "Monterey Canyon") == ["49 m", "32 m", "21 m"]
+  expect not tab.is_visible(warning) and tab.stored(:local, "logbook.unread") == damaged
+}
+
+test "a saved length under the founders' 4 m makes its entry unreadable" {
+  set_time_limit(120s)
+  tab = open_game()
+  for letters in ["SFO", "F", "SSF"] { finish(tab, letters) }
+  _ = edit_saved_text(tab, [(":21", each(":-4", ":3")), (":43", ":4")])
+  expect lengths_in(tab, "Monterey Canyon") == ["32 m", "4 m"] and tab.is_visible(warning)
+}
