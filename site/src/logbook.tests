@@ -43,3 +43,48 @@ test "an entry with a field from a later page is still read beside a damaged one
   expect salvage(logbook_text(["null", later])).entries
     == [Entry { sea: :gulf, order: order_of("F"), meters: 9 }]
 }
+
+test "no slip of one character hides a dive unnoticed, or costs more than one" {
+  entries = ["SFO", "F", "SSF"].map(it => Entry { sea: :gulf, order: order_of(it), meters: 21 })
+  whole = json.encode(Logbook { entries })
+  for at in 0..whole.size {
+    for put in ["", "z", "-", "0", " ", ",", ":", "\"", "[", "]", "\{", "}"] {
+      for taken in 0..=1 {
+        text = whole[..at] + put + whole[at + taken..]
+        expect read_sound(text) is none or read_sound(text)?.entries.size == 3
+        expect salvage(text).entries.count(it => entries.has(it)) >= 2
+      }
+    }
+  }
+}
+
+test "dives that aren't in the logbook's list are damage, and are found" (
+  listed: List<Entry>,
+  stray: Entry,
+) {
+  (list, dive) = (json.encode(listed), json.encode(stray))
+  for text in [dive, `{"entriez":[` + dive + "]}", `{"logbook":` + logbook_text([dive]) + "}"] {
+    expect read_sound(text) is none and salvage(text).entries == [stray]
+  }
+
+  beside = `{"entries":` + list + `,"entriez":[` + dive + "]}"
+  expect read_sound(beside) is none and salvage(beside).entries == listed + [stray]
+}
+
+test "text with no list is an empty logbook only if it's blank or an empty object" {
+  for text in ["", " \n", "\{}", " \{ } "] { expect read_sound(text) == Logbook {} }
+  for text in [`{"entriez":[]}`, `{"entries":null}`, `{"a":1}`, "null", "[]"] {
+    expect read_sound(text) is none
+  }
+}
+
+test "a logbook that a page saved is sound, even with a later page's field" (logbook: Logbook) {
+  expect read_sound(json.encode(logbook)) == logbook
+  expect read_sound(`{"version":{"n":2},"entries":` + json.encode(logbook.entries) + "}") == logbook
+}
+
+test "an entry can be read just when its length is at least the founders' 4 m" (meters: Int) {
+  text = logbook_text([`{"sea":"gulf","order":["feeder"],"meters":` + "{meters}}"])
+  expect (read_sound(text) is not none) == (meters >= 4)
+  expect salvage(text).entries.size == if meters >= 4 { 1 } else { 0 }
+}
