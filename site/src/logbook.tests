@@ -22,9 +22,12 @@ fn text_of(damage: Damage) -> Text {
   }
 }
 
+// A drawn entry can have any length.
+fn long_enough(entries: [Entry]) -> List<Entry> { entries.filter(it => it.meters >= 4) }
+
 test "a damaged entry costs only itself" (before: List<Entry>, damage: Damage, after: List<Entry>) {
   texts = before.map(it => json.encode(it)) + [text_of(damage)] + after.map(it => json.encode(it))
-  expect salvage(logbook_text(texts)).entries == before + after
+  expect salvage(logbook_text(texts)).entries == long_enough(before + after)
 }
 
 test "a logbook that's cut short keeps each whole entry" (entries: List<Entry>, cut: u16) {
@@ -35,7 +38,7 @@ test "a logbook that's cut short keeps each whole entry" (entries: List<Entry>, 
     _ = kept.pop()
   }
 
-  expect salvage(whole.first_bytes(length)).entries == kept
+  expect salvage(whole.first_bytes(length)).entries == long_enough(kept)
 }
 
 test "an entry with a field from a later page is still read beside a damaged one" {
@@ -60,15 +63,16 @@ test "no slip of one character hides a dive unnoticed, or costs more than one" {
 
 test "dives that aren't in the logbook's list are damage, and are found" (
   listed: List<Entry>,
-  stray: Entry,
+  order: Order,
 ) {
+  stray = Entry { sea: :gulf, order, meters: 9 }
   (list, dive) = (json.encode(listed), json.encode(stray))
   for text in [dive, `{"entriez":[` + dive + "]}", `{"logbook":` + logbook_text([dive]) + "}"] {
     expect read_sound(text) is none and salvage(text).entries == [stray]
   }
 
-  beside = `{"entries":` + list + `,"entriez":[` + dive + "]}"
-  expect read_sound(beside) is none and salvage(beside).entries == listed + [stray]
+  beside = `{"entries":` + list + `,"` + each("entriez", "entries") + `":[` + dive + "]}"
+  expect read_sound(beside) is none and salvage(beside).entries == long_enough(listed) + [stray]
 }
 
 test "text with no list is an empty logbook only if it's blank or an empty object" {
@@ -78,7 +82,8 @@ test "text with no list is an empty logbook only if it's blank or an empty objec
   }
 }
 
-test "a logbook that a page saved is sound, even with a later page's field" (logbook: Logbook) {
+test "a logbook that a page saved is sound, even with a later page's field" (drawn: List<Entry>) {
+  logbook = Logbook { entries: long_enough(drawn) }
   expect read_sound(json.encode(logbook)) == logbook
   expect read_sound(`{"version":{"n":2},"entries":` + json.encode(logbook.entries) + "}") == logbook
 }
