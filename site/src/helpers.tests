@@ -1,4 +1,4 @@
-import test_tabs { BrowserTab, TestColor, css, open_tab }
+import test_tabs { BrowserTab, TestColor, css, open_blank_tab, open_tab }
 import ./dive { Dive }
 import ./draw/paint { Color }
 import ./order { Order, read_order }
@@ -22,6 +22,16 @@ pub fn logbook_text(entries: [Text]) -> Text { `{"entries":[` + entries.join(","
 // Every frame has to be painted, so the tests ask for few of them.
 pub fn open_game(address: Str = "/") -> BrowserTab {
   tab = open_tab(address)
+  tab.set_frame_rate(4)
+  tab
+}
+
+// A touch screen has larger text and buttons than a window of the same size with a mouse.
+pub fn open_on_screen(address: Str, width: Int, height: Int, is_touch: Bool = true) -> BrowserTab {
+  tab = open_blank_tab()
+  if is_touch { tab.add_touch_screen() }
+  tab.resize(width, height)
+  tab.visit(address)
   tab.set_frame_rate(4)
   tab
 }

@@ -1,5 +1,8 @@
 import test_tabs { BoundingBox, BrowserTab, becomes_true, css, wait }
-import ../helpers { dive_to_the_end, open_game, shown_order, slide_to, write_order }
+import ../helpers {
+  dive_to_the_end, headline, open_game, open_on_screen, shown_order, slide_to, slider_label,
+  write_order,
+}
 
 with test_tabs
 
@@ -281,4 +284,56 @@ test "at any width, the main button is in the same place before and after the br
   }
 
   expect moved_at == []
+}
+
+// Taps one spot of the screen, where the middle of "+ Swimmer" was to begin with.
+fn tap_add_swimmer(tab: BrowserTab, times: Int) {
+  tab.hover("Add swimmer")
+  (button, page) = (tab.bounding_box("Add swimmer"), tab.bounding_box(css("main")))
+  (x, y) = (button.x + button.width / 2.0, button.y + button.height / 2.0)
+  for _ in 0..times {
+    tab.finger_down(css("main"), x - page.x, y - page.y)
+    tab.finger_up()
+    wait(500ms)
+    expect tab.bounding_box(css("main")).y == page.y
+  }
+}
+
+test "on a phone, a second tap on Swimmer adds a second swimmer" {
+  tab = open_on_screen("/?order=SSFOF", 390, 664)
+  tap_add_swimmer(tab, 2)
+  expect tab.address() == "/?sea=monterey&order=SSFOFSS"
+}
+
+test "on a phone, nine taps in one spot fill an order, and a tenth changes nothing" {
+  set_time_limit(120s)
+  tab = open_on_screen("/?order=S", each(320, 360, 390, 430), 664)
+  for taps in [9, 1] {
+    tap_add_swimmer(tab, taps)
+    expect tab.address() == "/?sea=monterey&order=SSSSSSSSSS" and headline(tab) == "Monterey Canyon"
+  }
+}
+
+const steady_buttons = ".dock :is(.add, .primary)"
+
+test "on a phone, adding a member in a pause moves neither Resume nor the buttons that add" {
+  tab = open_on_screen("/?order=SSFOF", 390, 664)
+  for label in ["Release", "Pause"] { tab.tap(label) }
+  expect slider_label(tab) == "Beat 0 of 0"
+  tab.hover("Add swimmer")
+  places = tab.bounding_boxes(css(steady_buttons))
+  tap_add_swimmer(tab, 1)
+  expect tab.bounding_boxes(css(steady_buttons)) == places
+  tab.tap("Skip to the break")
+  expect slider_label(tab) == "Beat 660 of 660" and headline(tab) == "46 m"
+}
+
+test "on a small phone, SFO's chain and Pause fit on the screen together" {
+  tab = open_on_screen("/", 390, 664)
+  tab.tap("Release")
+  wait(3s)
+  (sea, pause) = (tab.bounding_box(css("#sea")), tab.bounding_box("Pause"))
+
+  // The chain's floats reach up to 23% of the way down the picture.
+  expect pause.y + pause.height - (sea.y + 0.23 * sea.height) <= 664.0
 }
