@@ -337,3 +337,31 @@ test "on a small phone, SFO's chain and Pause fit on the screen together" {
   // The chain's floats reach up to 23% of the way down the picture.
   expect pause.y + pause.height - (sea.y + 0.23 * sea.height) <= 664.0
 }
+
+// Where the buttons are on the page, however far it has been scrolled.
+fn steady_places(tab: BrowserTab, width: Int) -> List<BoundingBox> {
+  tab.resize(width, 700)
+  boxes = tab.bounding_boxes(css("main, {steady_buttons}"))
+  boxes[1..].map(box => BoundingBox { ..box, y: box.y - boxes[0].y })
+}
+
+test "at any width, by touch or mouse, adding a member never moves the main or the add buttons" {
+  set_time_limit(240s)
+  tab = open_on_screen("/?order=F", 320, 700, is_touch: each(true, false))
+  is_paused = each(false, true)
+  for label in ["Release", if is_paused { "Pause" } else { "Call it back" }] { tab.click(label) }
+  if not is_paused { tab.click("Clear") }
+
+  // The layout changes at 576, 896 and 1,248 pixels.
+  all_widths = widths.list() + [375, 575, 576, 895, 896, 1247, 1248]
+  places = all_widths.map(width => steady_places(tab, width))
+  var moved_at = Set<Int>()
+  while tab.is_enabled("Add swimmer") {
+    tab.click("Add swimmer")
+    for index, width in all_widths {
+      if steady_places(tab, width) != places[index] { moved_at.add(width) }
+    }
+  }
+
+  expect tab.count(css(".bead")) == 10 and moved_at.keys().sorted() == []
+}
