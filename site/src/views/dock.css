@@ -1,12 +1,13 @@
 .dock {
   display: grid;
+  grid-template-columns: minmax(0, 1fr);
   gap: 0.6rem;
   padding: 0.7rem 1.25rem 0.9rem;
   border-top: var(--hairline);
   outline: none;
 }
 
-header, footer, .beads, .helm, .dive-buttons {
+header, footer, .beads, .add-buttons, .helm, .dive-buttons {
   display: flex;
   flex-wrap: wrap;
   gap: 0.4rem;
@@ -107,6 +108,27 @@ p { color: var(--muted-foreground) }
   }
 }
 
+/* A second row would move the buttons, so the members squeeze into one. */
+@media (width >= 36rem) {
+  .beads {
+    flex-wrap: nowrap;
+    gap: min(0.4rem, 0.6%);
+  }
+
+  .bead, .dock :global(.sortable-row) {
+    flex: 0 1 auto;
+    min-width: 0;
+  }
+
+  .bead {
+    container-type: inline-size;
+    max-width: 100%;
+  }
+
+  .name { font-size: min(1em, 22cqi) }
+}
+
+/* A phone needs more rows, so there they grow below the main button and those that add. */
 @media (width < 36rem) {
   .dock { padding-inline: 0.75rem }
   .bead { width: 4.2rem }
@@ -116,6 +138,7 @@ p { color: var(--muted-foreground) }
     padding-inline: 0.5rem;
   }
 
-  .helm, .dive-buttons, .primary { width: 100% }
-  .dive-buttons { order: 1 }
+  footer, .helm { display: contents }
+  .primary { order: -1 }
+  .beads, .dive-buttons { order: 1 }
 }

@@ -9,15 +9,16 @@ pub view Dock() {
   <section class="dock" aria-label="Budding order" tabindex="-1">
     <header>
       <h2>"Budding order"</h2>
-      // Every hint always takes up room, so the buttons below don't move at a pause or the break.
+      // Every hint always takes up room, at its longest, so that no change of hint moves a button.
       <div class="hints">
-        for other in Hint.all { <p class.idle={other != @hint}>{wording(other)}</p> }
+        for other in Hint.all { <p class="idle">{wording(other, wordiest_order)}</p> }
+        <p>{wording(@hint, game.beads.map(bead => bead.kind))}</p>
       </div>
     </header>
     if game.is_diving { <BuddingOrder/> } else { <Editor/> }
     // Each button keeps its own place, so a click that comes just after the break changes no order.
     <footer>
-      <AddButtons/>
+      <div class="add-buttons"><AddButtons/></div>
       <div class="helm">
         // The key replaces these as they're hidden, so that the dock takes over the focus.
         <div class="dive-buttons" class.idle={not game.is_diving} key={game.is_diving}>
@@ -31,11 +32,9 @@ pub view Dock() {
 
 type Hint = empty | editing | full | playing | paused | only_first_fits | none_fits
 
-live is_full = game.beads.size == longest_order
-
 live hint: Hint = if game.is_diving and not game.is_paused {
   :playing
-} else if @is_full {
+} else if game.beads.size == longest_order {
   :full
 } else if not game.is_diving {
   if game.beads.is_empty() { :empty } else { :editing }
@@ -47,16 +46,17 @@ live hint: Hint = if game.is_diving and not game.is_paused {
   :none_fits
 }
 
-// The words depend only on the order, so each hint keeps its size through a dive.
-fn wording(hint: Hint) -> Text {
-  first = game.beads.first()?.kind.name else "member"
-  slide_back = "Slide back to {founders.size + game.beads.size} m"
+const wordiest_order = List.filled(longest_order, Kind.swimmer)
+
+fn wording(hint: Hint, kinds: [Kind]) -> Text {
+  first = kinds.first()?.name else "member"
+  slide_back = "Slide back to {founders.size + kinds.size} m"
   match hint {
     :empty => "Add at least one member."
     :editing => "It repeats as the colony grows. Drag to rearrange it."
     :full => "An order holds {longest_order} members at most."
     :playing => "The lit member buds next. Point at the colony for a closer look. "
-      + if @is_full { wording(:full) } else { "Pause to add a member." }
+      + if kinds.size == longest_order { wording(:full, kinds) } else { "Pause to add a member." }
     :paused => "The lit member buds next. While it’s paused, you can add a member to the end."
     :only_first_fits =>
       "The order has begun to repeat, so only a {first} fits. {slide_back} to add another kind."

@@ -360,6 +360,7 @@ test "at any width, by touch or mouse, adding a member never moves the main or t
     tab.click("Add swimmer")
     for index, width in all_widths {
       if steady_places(tab, width) != places[index] { moved_at.add(width) }
+      expect not tab.overflows_horizontally(css(".dock, .bead"))
     }
   }
 
