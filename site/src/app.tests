@@ -1,8 +1,9 @@
 import json
-import test_tabs { becomes_true, css, wait }
+import test_tabs { BrowserTab, becomes_true, css, wait }
 import ./dive { Dive }
 import ./helpers {
-  dive_to_the_end, finished_dive, headline, open_game, order_of, shown_order, write_order,
+  dive_to_the_end, finished_dive, headline, open_game, open_on_screen, order_of, shown_order,
+  write_order,
 }
 import ./logbook { Entry, Logbook }
 
@@ -104,6 +105,29 @@ test "the longest order fits a phone, before, during and after its dive" {
     tab.click(step)
     expect not tab.overflows_horizontally(css("html"))
     expect not tab.overflows_horizontally(css(".timeline, .gauges, .leaf, td"))
+  }
+}
+
+fn expect_to_fit(tab: BrowserTab, width: Int) {
+  tab.resize(width, 740)
+  expect not tab.overflows_horizontally(css("html"))
+  expect tab.texts(css(".segmented button")) == ["Monterey Canyon", "Gulf Stream", "Ningaloo Deep"]
+  expect not tab.overflows_horizontally(css(".segmented, .segmented button"))
+  for box in tab.bounding_boxes(css(".segmented button")) {
+    expect box.x >= 0.0 and box.x + box.width <= F64(width)
+  }
+}
+
+test "by touch or mouse, the page and the seas' names fit a phone" {
+  set_time_limit(120s)
+  tab = open_on_screen("/?order=SSFOFFSSSF", 320, 740, is_touch: each(true, false))
+  widths = [320, 360, 375, 390]
+  for width in widths { expect_to_fit(tab, width) }
+  dive_to_the_end(tab)
+  expect headline(tab) == "92 m"
+  for leaf in ["Dive report", "Logbook"] {
+    tab.click(leaf)
+    for width in widths { expect_to_fit(tab, width) }
   }
 }
 
