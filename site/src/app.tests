@@ -1,5 +1,5 @@
 import json
-import test_tabs { BrowserTab, becomes_true, css, wait }
+import test_tabs { BoundingBox, BrowserTab, becomes_true, css, wait }
 import ./dive { Dive }
 import ./helpers {
   dive_to_the_end, finished_dive, headline, open_game, open_on_screen, order_of, shown_order,
@@ -89,10 +89,15 @@ test "a mangled link opens the usual first screen" {
   expect headline(tab) == "Monterey Canyon" and shown_order(tab) == "Swimmer Feeder Float"
 }
 
-test "the longest order fits a phone, before, during and after its dive" {
-  set_time_limit(120s)
-  tab = open_game("/?order=SSFOFFSSSF")
-  tab.resize(each(360, 390), 740)
+// Whatever runs off the side of the window, even inside a box that scrolls.
+fn off_screen(tab: BrowserTab, width: Int) -> List<BoundingBox> {
+  boxes = tab.bounding_boxes(css("main :is(h1, h2, h3, p, li, th, td, button, input, canvas, svg)"))
+  boxes.filter(box => box.x < -1.0 or box.x + box.width > F64(width))
+}
+
+test "the longest order fits any screen from 320 px up, before, during and after its dive" {
+  set_time_limit(180s)
+  tab = open_on_screen("/?order=SSFOFFSSSF", 320, 740, is_touch: each(true, false))
   for step in [
     "Field guide",
     "Release",
@@ -103,8 +108,11 @@ test "the longest order fits a phone, before, during and after its dive" {
     "Replay",
   ] {
     tab.click(step)
-    expect not tab.overflows_horizontally(css("html"))
-    expect not tab.overflows_horizontally(css(".timeline, .gauges, .leaf, td"))
+    for width in [320, 340, 360, 390, 430, 575, 576, 700, 895, 896, 1248] {
+      tab.resize(width, 740)
+      expect off_screen(tab, width) == [] and not tab.overflows_horizontally(css("html"))
+      expect not tab.overflows_horizontally(css(".timeline, .gauges, .leaf, td, button"))
+    }
   }
 }
 
