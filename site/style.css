@@ -82,5 +82,14 @@ h1 {
     flex-direction: column;
     gap: 0.2rem;
     padding-inline: 0.5rem;
+    text-align: center;
+  }
+
+  /* A sea's name takes two lines where the three don't fit on one. */
+  .masthead .segmented button {
+    flex: auto;
+    padding-inline: 0.5rem;
+    font-size: 0.875rem;
+    white-space: normal;
   }
 }

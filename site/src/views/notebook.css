@@ -24,3 +24,7 @@
     border-top: var(--hairline);
   }
 }
+
+@media (width < 36rem) {
+  .leaf, .notebook :global([role="tablist"]) { padding-inline: 0.75rem }
+}

@@ -14,7 +14,7 @@ pub view Records(on.open) {
   live rows =
     game.logbook.entries_in(game.sea).map(entry => Row { kinds: entry.order, meters: entry.meters })
   live columns = [
-    data_table.column("order", "Order", width: 212, has_data: false),
+    data_table.column("order", "Order", width: 208, has_data: false),
     data_table.column("meters", "Length", width: 88),
   ]
   live table = data_table.table(

@@ -20,8 +20,11 @@ li {
   justify-content: space-between;
   width: 100%;
   margin-bottom: 2px;
+  text-align: start;
+  white-space: normal;
 }
 
+.moments span { white-space: nowrap }
 .moments [aria-current="true"] { border-color: var(--food) }
 
 .fan {
