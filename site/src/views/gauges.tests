@@ -1,5 +1,7 @@
-import test_tabs { BrowserTab, css }
-import ../helpers { dive_to_the_end, headline, open_game, slide_to, write_order }
+import test_tabs { BrowserTab, becomes_true, css, wait }
+import ../helpers {
+  dive_to_the_end, headline, open_game, slide_to, slider, slider_label, write_order,
+}
 
 with test_tabs
 
@@ -52,4 +54,23 @@ test "a rival can be chosen during a dive, and lasts until it's pressed again or
   expect rivals(tab) == ["F O"]
   if each(true, false) { tab.click("Compare FO") } else { tab.reload() }
   expect rivals(tab) == [] and tab.count(css(".standing")) == 0
+}
+
+fn commentary_of(tab: BrowserTab) -> Text { tab.texts(css(".condition")).join("") }
+
+fn beat_of(tab: BrowserTab) -> Int { tab.value(slider()).to_int() else panic("that isn't a beat") }
+
+test "a stall says that time hurries on in an unfinished dive, and not in a finished one" {
+  set_time_limit(120s)
+  tab = open_game("/?order=S")
+  tab.click("Release")
+  expect becomes_true(60s, () => beat_of(tab) >= 400)
+  expect commentary_of(tab) == "Too little food to bud. Time hurries on…"
+  tab.click("Skip to the break")
+  expect slider_label(tab) == "Beat 928 of 928"
+  slide_to(tab, 400)
+  expect commentary_of(tab) == "Too little food to bud."
+  tab.click("Replay")
+  wait(3s)
+  expect 427 <= beat_of(tab) <= 430 and commentary_of(tab) == "Too little food to bud."
 }
