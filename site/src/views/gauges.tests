@@ -74,3 +74,23 @@ test "a stall says that time hurries on in an unfinished dive, and not in a fini
   wait(3s)
   expect 427 <= beat_of(tab) <= 430 and commentary_of(tab) == "Too little food to bud."
 }
+
+test "the stage says that time hurries just when it does, however a beat is reached" {
+  set_time_limit(180s)
+  tab = open_game("/?order=S")
+  tab.click("Release")
+  expect becomes_true(60s, () => beat_of(tab) >= 400)
+  for (steps, play) in [
+    ("Pause", "Resume"), ("Skip to the break", "Replay"), ("Logbook, Open S", "Replay"),
+  ] {
+    for label in steps.split_text(", ") { tab.click(label) }
+
+    // S is growing at beat 5, and has stalled at beat 400.
+    for (beat, is_played) in [(5, false), (5, true), (400, false), (400, true)] {
+      slide_to(tab, beat)
+      if is_played { tab.click(play) }
+      wait(1s)
+      expect commentary_of(tab).contains("hurries") == (beat_of(tab) > beat + 10)
+    }
+  }
+}
