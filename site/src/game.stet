@@ -77,8 +77,11 @@ pub live is_on_stage = @recording is some(recording)
 
 pub live shown_dive: Dive? = if @is_on_stage { @recording?.shown() } else { none }
 
-// A stalled colony is dull to watch, so the clock hurries by itself.
-live pace = if @is_fast or @shown_dive?.condition() == Condition.stalled { 4.0 } else { 1.0 }
+// A stalled colony is dull to watch, so an unfinished dive's clock hurries by itself.
+pub live is_hurrying =
+  @is_diving and not @is_paused and @shown_dive?.condition() == Condition.stalled
+
+live pace = if @is_fast or @is_hurrying { 4.0 } else { 1.0 }
 
 fn beads_for(kinds: [Kind]) -> List<Bead> {
   List.filled_by(kinds.size, id => Bead { id, kind: kinds[id] })

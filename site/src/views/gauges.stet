@@ -64,7 +64,11 @@ view DiveGauges(dive: Dive) {
       <div><dt>"Swarm"</dt><dd>"{swarm_at(dive.beat)}%"</dd></div>
     </dl>
     <p role="status" class="condition {dive.condition().name}">
-      if game.is_diving and game.is_paused { "Paused." } else { {commentary(dive.condition())} }
+      if game.is_diving and game.is_paused {
+        "Paused."
+      } else {
+        {commentary(dive.condition(), game.is_hurrying)}
+      }
     </p>
   </div>
 }
@@ -75,9 +79,10 @@ fn standing(dive: Dive, rival: Growth) -> Text {
   if lead > 0 { "{lead} m ahead of {name}" } else { "{-lead} m behind {name}" }
 }
 
-table commentary(condition: Condition) -> Str {
-  :growing  => "The colony is growing."
-  :stalled  => "Too little food to bud. Time hurries on…"
-  :starving => "A stretch of the stem is starving!"
-  :broken   => "The stem has broken."
+table commentary(condition: Condition, is_hurrying: Bool) -> Str {
+  :growing  | _     => "The colony is growing."
+  :stalled  | true  => "Too little food to bud. Time hurries on…"
+  :stalled  | false => "Too little food to bud."
+  :starving | _     => "A stretch of the stem is starving!"
+  :broken   | _     => "The stem has broken."
 }
