@@ -36,7 +36,8 @@ pub fn salvage(text: Str) -> Logbook {
   claim every entry in result.entries { entry.meters >= founders.size }
 
   if json.try_decode<Fields>(text) is some(fields) and listed_texts(fields) is some(listed) {
-    return Logbook { entries: readable(listed + stray_texts(fields)) }
+    strays = Logbook { entries: readable(stray_texts(fields)) }
+    return Logbook { entries: readable(listed) }.with_missing(strays)
   }
 
   // Even the list is broken.

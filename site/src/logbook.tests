@@ -71,8 +71,13 @@ test "dives that aren't in the logbook's list are damage, and are found" (
     expect read_sound(text) is none and salvage(text).entries == [stray]
   }
 
-  beside = `{"entries":` + list + `,"` + each("entriez", "entries") + `":[` + dive + "]}"
-  expect read_sound(beside) is none and salvage(beside).entries == long_enough(listed) + [stray]
+  var found = long_enough(listed)
+  repeated_name = `{"entries":` + list + `,"entries":[` + dive + "]}"
+  expect read_sound(repeated_name) is none and salvage(repeated_name).entries == found + [stray]
+
+  if not found.any(it => it.sea == stray.sea and it.order == order) { found.push(stray) }
+  beside = `{"entries":` + list + `,"entriez":[` + dive + "]}"
+  expect read_sound(beside) is none and salvage(beside).entries == found
 }
 
 test "text with no list is an empty logbook only if it's blank or an empty object" {
@@ -92,4 +97,10 @@ test "an entry can be read just when its length is at least the founders' 4 m" (
   text = logbook_text([`{"sea":"gulf","order":["feeder"],"meters":` + "{meters}}"])
   expect (read_sound(text) is not none) == (meters >= 4)
   expect salvage(text).entries.size == if meters >= 4 { 1 } else { 0 }
+}
+
+test "a stray copy of a listed dive isn't listed again" {
+  entry = Entry { sea: :gulf, order: order_of("F"), meters: 9 }
+  list = json.encode([entry].list())
+  expect salvage(`{"entries":` + list + `,"entriez":` + list + "}").entries == [entry]
 }
