@@ -205,3 +205,16 @@ test "keeping the order in the address moves neither the focus nor the page" {
   expect tab.address() == "/?sea=monterey&order=SFOO"
   expect tab.is_focused("Add float") and tab.bounding_box("Add float") == before
 }
+
+test "a cleared order reloads as SFO, in its sea" {
+  tab = open_game("/?sea=gulf&order=OFFF")
+  tab.click("Clear")
+  tab.reload()
+  expect headline(tab) == "Gulf Stream" and shown_order(tab) == "Swimmer Feeder Float"
+}
+
+test "a link with an unknown sea keeps its order, and its address is mended" {
+  tab = open_game("/?sea=moon&order=FO")
+  expect headline(tab) == "Monterey Canyon" and shown_order(tab) == "Feeder Float"
+  expect tab.address() == "/?sea=monterey&order=FO"
+}

@@ -94,3 +94,19 @@ test "the stage says that time hurries just when it does, however a beat is reac
     }
   }
 }
+
+test "Fast stays pressed for the next dive, and a stall makes it no faster" {
+  set_time_limit(120s)
+  tab = open_game("/?order=S")
+  for label in ["Release", "Fast", "Call it back", "Release"] { tab.click(label) }
+  expect tab.attribute("Fast", "aria-pressed") == "true"
+
+  // The clock starts at the first frame, which is up to ten of these beats away.
+  for (time, beat, has_stalled) in [(3s, 120, false), (7s, 400, true), (3s, 520, true)] {
+    wait(time)
+    expect beat - 10 <= beat_of(tab) <= beat
+    if has_stalled {
+      expect commentary_of(tab) == "Too little food to bud. Time hurries on…"
+    }
+  }
+}

@@ -402,3 +402,53 @@ test "a saved length under the founders' 4 m makes its entry unreadable" {
   _ = edit_saved_text(tab, [(":21", each(":-4", ":3")), (":43", ":4")])
   expect lengths_in(tab, "Monterey Canyon") == ["32 m", "4 m"] and tab.is_visible(warning)
 }
+
+test "dives that can't be saved bring one notice, and are listed and opened until a reload" {
+  set_time_limit(120s)
+  tab = open_game()
+  finish(tab, "SSF")
+  tab.set_storage_full(true)
+  for letters in ["SFO", "SFFO"] { finish(tab, letters) }
+  wait(1s)
+  expect says_unsaved(tab) and tab.count("OK") == 1
+  tab.click("OK")
+  wait(1s)
+  expect not says_unsaved(tab)
+  expect lengths_in(tab, "Monterey Canyon") == ["49 m", "43 m", "32 m"]
+  tab.click("Open SFO")
+  expect slider_label(tab) == "Beat 695 of 695"
+  tab.click("Clear")
+  expect tab.is_visible("Your record here is 49 m.")
+  tab.reload()
+  tab.click("Clear")
+  expect lengths_in(tab, "Monterey Canyon") == ["43 m"]
+  expect tab.is_visible("Your record here is 43 m.")
+}
+
+test "each damaged text is copied to a key of its own" {
+  set_time_limit(120s)
+  tab = open_game()
+  finish(tab, "SFO")
+  first = edit_saved_text(tab, [("}]}", "}]}x")])
+  finish(tab, "F")
+  second = edit_saved_text(tab, [("}]}", "}]}y")])
+  expect lengths_in(tab, "Monterey Canyon") == ["32 m", "21 m"] and tab.is_visible(warning)
+  finish(tab, "SSF")
+  tab.reload()
+  expect lengths_in(tab, "Monterey Canyon") == ["43 m", "32 m", "21 m"]
+  expect not tab.is_visible(warning)
+  expect tab.stored(:local, "logbook.unread") == first and first.ends_with("x")
+  expect tab.stored(:local, "logbook.unread.2") == second and second.ends_with("y")
+}
+
+test "the Length heading turns the list around, and dives stay saved in the order they ended" {
+  tab = open_game()
+  for letters in ["SFO", "F", "SSF"] { finish(tab, letters) }
+  expect lengths_in(tab, "Monterey Canyon") == ["43 m", "32 m", "21 m"]
+  tab.click(css("th button", text: "Length"))
+  expect tab.texts(css(".meters")) == ["21 m", "32 m", "43 m"]
+  expect tab.stored(:local, "logbook")
+    == `{"entries":[{"sea":"monterey","order":["swimmer","feeder","float"],"meters":32},`
+      + `{"sea":"monterey","order":["feeder"],"meters":21},`
+      + `{"sea":"monterey","order":["swimmer","swimmer","feeder"],"meters":43}]}`
+}

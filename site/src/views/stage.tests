@@ -421,3 +421,26 @@ test "on a laptop the squid and the whale fit between the lines of text, so none
     expect not is_crossed(tab, left, right, diagram_top(tab) + end + below)
   }
 }
+
+test "in an unfinished dive the lens only comes up near the stem, and in a finished one anywhere" {
+  set_time_limit(120s)
+  tab = open_game("/?order=F")
+  tab.click("Release")
+  wait(6s)
+  for is_finished in [false, true] {
+    if is_finished { tab.click("Skip to the break") }
+    slide_to(tab, 50)
+    wait(1s)
+    box = tab.bounding_box(css("#sea"))
+    x = box.width * (0.05 + 0.95 * 10.5 / 16.0)
+    for (depth, is_near_stem) in [(0.35, true), (0.1, false), (0.7, false)] {
+      tab.point_at(css("#sea"), x, box.height * depth)
+      expect tab.texts(css(".inspector :is(h3, dl)")).join(", ")
+        == if is_near_stem or is_finished {
+          "Feeder at 11 m fed, Caught 0 Was given 3 Ate 2 Bud 0 Holds 1"
+        } else {
+          ""
+        }
+    }
+  }
+}
