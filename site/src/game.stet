@@ -1,13 +1,12 @@
 // The state of the page: the order that's being written, and the dive that's under way.
-import storage
 import extra/sortable
-import widgets/toasts
 import ./dive { Condition, Dive }
 import ./growth { Growth }
 import ./link { linked_order, linked_sea, put_in_address }
-import ./logbook { Entry, Logbook, read_sound, salvage }
+import ./logbook { Entry }
 import ./order { Kind, Order, longest_order }
 import ./recording { Recording }
+import ./saving
 import ./sea { Sea }
 
 pub const beats_per_second = 10.0
@@ -37,31 +36,6 @@ pub var jumps = 0
 pub var is_paused = false
 pub var is_fast = false
 pub var is_replaying = false
-
-const logbook_key = "logbook"
-
-// Every save goes through this slot, which first copies any damaged text to a key of its own. Its
-// value is never listed, since a slot whose save has failed no longer follows the storage.
-live logbook_writer =
-  storage.slot(logbook_key, Logbook {}, from_text: read_sound, shows_notice: false)
-
-// These two are only read. One keeps the last logbook that had no damage, and the other has what's
-// left of damaged text.
-live sound_logbook = storage.slot(logbook_key, Logbook {}, from_text: read_sound)
-live salvaged_logbook = storage.slot(logbook_key, Logbook {}, from_text: text => salvage(text))
-
-// The dives that this tab has finished since it last managed to save.
-var unsaved = Logbook {}
-
-pub live is_logbook_damaged = @sound_logbook.is_unreadable
-
-live saved_logbook = if @is_logbook_damaged {
-  @salvaged_logbook.value.with_missing(@sound_logbook.value)
-} else {
-  @sound_logbook.value
-}
-
-pub live logbook = @saved_logbook.with_newer(@unsaved)
 
 // This is none while there are no beads.
 pub live order = Order.of(@beads.map(bead => bead.kind))
@@ -172,41 +146,8 @@ pub fn toggle_replay() {
 
 fn log_if_over() {
   if @shown_dive is some(dive) and dive.is_over() {
-    @unsaved.record(Entry { sea: dive.sea, order: dive.colony.order, meters: dive.colony.meters() })
-    save_logbook()
+    saving.log(Entry { sea: dive.sea, order: dive.colony.order, meters: dive.colony.meters() })
   }
-}
-
-fn save_logbook() {
-  // This tab may not have heard of the latest save.
-  read_logbook_again()
-
-  // A slot skips a save of the value that it holds, even if the stored text has since been damaged.
-  // Saving without the latest dive first makes it write.
-  whole = copy @logbook
-  if @is_logbook_damaged and @logbook_writer.value == whole {
-    @logbook_writer.set(Logbook { entries: whole.entries[..whole.entries.size - 1] })
-  }
-
-  @logbook_writer.set(whole)
-  if @logbook_writer.has_failed { return warn_of_unsaved() }
-  read_logbook_again()
-  @unsaved = Logbook {}
-  warn_of_unsaved.stop()
-}
-
-fn read_logbook_again() {
-  @sound_logbook.read_again()
-  @salvaged_logbook.read_again()
-}
-
-// The slot's own notice would come only for the first of several failures. A toast with a button
-// goes when this is stopped, so there's never more than one.
-action warn_of_unsaved() {
-  restart if running
-
-  notice = "Your changes couldn't be saved on this device."
-  _ = await toasts.show_with_button(notice, "OK", kind: :error, duration: 0s)
 }
 
 // A break that the player didn't choose comes unannounced, and turns Pause into Release.

@@ -6,6 +6,7 @@ import ../game
 import ../growth { Growth }
 import ../landmarks { next_to_outgrow }
 import ../order { spell }
+import ../saving
 import ../sea { swarm_at }
 
 pub view Gauges() {
@@ -17,7 +18,7 @@ pub view Gauges() {
         <p class="headline">{game.sea.label}</p>
         <p>"{game.sea.description} Each is worth {game.sea.prey_units} units of food."</p>
       </div>
-      if game.logbook.longest_in(game.sea) is some(meters) {
+      if saving.logbook.longest_in(game.sea) is some(meters) {
         <p class="readings">"Your record here is {meters} m."</p>
       }
     }

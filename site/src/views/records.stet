@@ -5,14 +5,15 @@ import extra/data_table
 import ../game
 import ../landmarks { Landmark }
 import ../order { Order, spell }
+import ../saving
 import ./verdict { Letters }
 
 pub data Row { kinds: Order, meters: Int }
 pub Row is fields.Fields
 
 pub view Records(on.open) {
-  live rows =
-    game.logbook.entries_in(game.sea).map(entry => Row { kinds: entry.order, meters: entry.meters })
+  live rows = saving.logbook.entries_in(game.sea)
+    .map(entry => Row { kinds: entry.order, meters: entry.meters })
   live columns = [
     data_table.column("order", "Order", width: 208, has_data: false),
     data_table.column("meters", "Length", width: 88),
@@ -25,11 +26,11 @@ pub view Records(on.open) {
     is_paged: false,
   )
 
-  if game.is_logbook_damaged {
+  if saving.is_damaged {
     <p class="alert warning">"Some saved dives couldn’t be read."</p>
   }
   <h3>"Outgrown in {game.sea.label}"</h3>
-  <Trophies longest={game.logbook.longest_in(game.sea) else 0}/>
+  <Trophies longest={saving.logbook.longest_in(game.sea) else 0}/>
   <data_table.Table
     table={@table}
     label="Dives"
