@@ -1,6 +1,7 @@
 // The Longest Animal: write the order in which a siphonophore buds, and see how long it grows.
 import widgets/toasts
 import widgets/tooltips
+import ./clock
 import ./colony { Colony }
 import ./dive { Dive }
 import ./game
@@ -22,7 +23,7 @@ claim never uses Colony.bud except [Dive.step]
 // The logbook is only saved by skipping or playing to a break. Adding a member, looking back,
 // replaying, opening and comparing can't reach it.
 claim never uses Storage.set except [game.log_if_over]
-claim never uses game.log_if_over except [game.skip_to_break, game.keep_time]
+claim never uses game.log_if_over except [game.skip_to_break, clock.keep_time]
 
 view Page() {
   <main class="app dark">

@@ -1,6 +1,7 @@
-// The state of the page: the order that's being written, and the dive that's under way.
+// The state of the page: the order that's being written, the dive that's under way, and its rival.
+// clock.stet moves the dive on, and saving.stet keeps it once it's over.
 import extra/sortable
-import ./dive { Condition, Dive }
+import ./dive { Dive }
 import ./growth { Growth }
 import ./link { linked_order, linked_sea, put_in_address }
 import ./logbook { Entry }
@@ -9,7 +10,6 @@ import ./recording { Recording }
 import ./saving
 import ./sea { Sea }
 
-pub const beats_per_second = 10.0
 const wait_after_break = 1.5s
 
 // It falls short of the first ship, and the advice at its break says how to pass that.
@@ -34,7 +34,6 @@ pub var beat_fraction = 0.0
 pub var jumps = 0
 
 pub var is_paused = false
-pub var is_fast = false
 pub var is_replaying = false
 
 // This is none while there are no beads.
@@ -50,12 +49,6 @@ pub live is_on_stage = @recording is some(recording)
   and @order == recording.shown().colony.order
 
 pub live shown_dive: Dive? = if @is_on_stage { @recording?.shown() } else { none }
-
-// A stalled colony is dull to watch, so an unfinished dive's clock hurries by itself.
-pub live is_hurrying =
-  @is_diving and not @is_paused and @shown_dive?.condition() == Condition.stalled
-
-live pace = if @is_fast or @is_hurrying { 4.0 } else { 1.0 }
 
 fn beads_for(kinds: [Kind]) -> List<Bead> {
   List.filled_by(kinds.size, id => Bead { id, kind: kinds[id] })
@@ -120,8 +113,6 @@ pub fn call_back() { @recording = none }
 
 pub fn toggle_pause() { @is_paused = not @is_paused }
 
-pub fn toggle_fast() { @is_fast = not @is_fast }
-
 pub fn skip_to_break() {
   if not @is_diving { return }
   if edit @recording is some(recording) { recording.finish() }
@@ -142,6 +133,27 @@ pub fn toggle_replay() {
   if dive.is_over() { go_to(0) }
   @is_replaying = not @is_replaying
   hold_release.stop()
+}
+
+pub fn advance_dive(beats: F64) {
+  advance(beats)
+  log_if_over()
+  if not @is_diving { hold_release() }
+}
+
+// A replay's break is neither logged nor followed by a wait.
+pub fn advance_replay(beats: F64) {
+  advance(beats)
+  if @shown_dive is some(dive) and dive.is_over() { @is_replaying = false }
+}
+
+// Part of a beat is carried over to the next call.
+fn advance(beats: F64) {
+  @beat_fraction += beats
+  while @beat_fraction >= 1.0 {
+    @beat_fraction -= 1.0
+    if edit @recording is some(recording) { recording.step() }
+  }
 }
 
 fn log_if_over() {
@@ -176,40 +188,4 @@ task keep_address {
   restart on @sea, @beads
 
   put_in_address(@sea, @beads.map(bead => bead.kind))
-}
-
-fn play_for(milliseconds: F64, speedup: F64) {
-  // A hidden tab gets no frames, so a long gap counts as a short one.
-  seconds = min(milliseconds, 250.0) / 1000.0
-  @beat_fraction += seconds * beats_per_second * speedup
-  while @beat_fraction >= 1.0 {
-    @beat_fraction -= 1.0
-    if edit @recording is some(recording) { recording.step() }
-  }
-}
-
-task keep_time {
-  run while @is_diving and not @is_paused
-
-  var last_frame = await Window.next_frame()
-  loop {
-    now = await Window.next_frame()
-    play_for(now - last_frame, @pace)
-    last_frame = now
-    log_if_over()
-    if not @is_diving { hold_release() }
-  }
-}
-
-// A replay never hurries, and its break is neither logged nor followed by a wait.
-task replay {
-  run while @is_replaying
-
-  var last_frame = await Window.next_frame()
-  loop {
-    now = await Window.next_frame()
-    play_for(now - last_frame, 1.0)
-    last_frame = now
-    if @shown_dive is some(dive) and dive.is_over() { @is_replaying = false }
-  }
 }

@@ -1,6 +1,7 @@
 // The strip under the sea, where the order is written and the dive is controlled.
 import icons { Icon }
 import extra/sortable { Sortable }
+import ../clock
 import ../game { Bead }
 import ../order { Kind, founders, longest_order }
 import ./portrait { Portrait }
@@ -141,7 +142,7 @@ view AddButtons() {
 }
 
 view DiveButtons() {
-  <button class="fast" aria-pressed={game.is_fast} on.click={game.toggle_fast()}>
+  <button class="fast" aria-pressed={clock.is_fast} on.click={clock.toggle_fast()}>
     <Icon name={icons.fast_forward}/>"Fast"
   </button>
   <button on.click={game.skip_to_break()}>

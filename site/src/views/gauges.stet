@@ -1,5 +1,6 @@
 // The figures and the running commentary that float over the sea.
 import browser
+import ../clock
 import ../dive { Condition, Dive }
 import ../draw/paint { Area }
 import ../game
@@ -68,7 +69,7 @@ view DiveGauges(dive: Dive) {
       if game.is_diving and game.is_paused {
         "Paused."
       } else {
-        {commentary(dive.condition(), game.is_hurrying)}
+        {commentary(dive.condition(), clock.is_hurrying)}
       }
     </p>
   </div>

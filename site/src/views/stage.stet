@@ -1,5 +1,6 @@
 // The main canvas, which is painted afresh in every frame.
 import browser
+import ../clock
 import ../dive { Dive }
 import ../draw/camera { Camera }
 import ../draw/chain { draw_chain }
@@ -113,7 +114,7 @@ fn animate(canvas: HTMLCanvasElement) {
 fn sway(edit scene: Scene, seconds: F64, has_jumped: Bool) {
   if Window.matches_media("(prefers-reduced-motion: reduce)") { return }
   if game.shown_dive is some(dive) and not dive.is_over() {
-    if has_jumped { scene.seconds = F64(dive.beat) / game.beats_per_second }
+    if has_jumped { scene.seconds = F64(dive.beat) / clock.beats_per_second }
     if not game.is_playing { return }
   }
 
