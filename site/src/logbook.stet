@@ -1,6 +1,6 @@
 // The record of finished dives, which is kept in the browser.
 import json { Json }
-import ./order { Order, founders }
+import ./order { Kind, Order, founders }
 import ./sea { Sea }
 
 pub data Entry { sea: Sea, order: Order, meters: Int }
@@ -8,6 +8,20 @@ pub Entry is Json
 
 pub data Logbook { entries: List<Entry> = [] }
 pub Logbook is Json
+
+// Which dive an entry is about. The same order always has the same fate in the same sea.
+fn Entry.dive(self) -> (Sea, [Kind]) { (@sea, @order) }
+
+// The claims say that in their own words, so that a slip in `Entry.dive` can't change them too.
+spec fn are_same_dive(one: Entry, other: Entry) -> Bool {
+  one.sea == other.sea and one.order == other.order
+}
+
+spec fn Logbook.lists(self, entry: Entry) -> Bool { @entries.any(it => are_same_dive(it, entry)) }
+
+spec fn Logbook.times_listed(self, entry: Entry) -> Int {
+  @entries.count(it => are_same_dive(it, entry))
+}
 
 // No colony is shorter than its founders.
 fn Entry.is_possible(self) -> Bool { @meters >= founders.size }
@@ -37,7 +51,7 @@ pub fn salvage(text: Str) -> Logbook {
 
   if json.try_decode<Fields>(text) is some(fields) and listed_texts(fields) is some(listed) {
     strays = Logbook { entries: readable(stray_texts(fields)) }
-    return Logbook { entries: readable(listed) }.with_missing(strays)
+    return Logbook { entries: readable(listed) }.adding_if_absent(strays)
   }
 
   // Even the list is broken.
@@ -73,66 +87,40 @@ fn braced_texts(text: Str) -> List<Text> {
   texts
 }
 
-// Adds the dives of `other`, apart from those whose order is already logged in their sea.
-pub fn Logbook.with_missing(self, other: Logbook) -> Logbook {
-  claim every entry in @entries { result.entries.has(entry) }
-  claim every entry in other.entries {
-    result.entries.has(entry) or @entries.any(it => it.sea == entry.sea and it.order == entry.order)
-  }
-
-  // No dive is made up, or listed again.
-  claim every entry in result.entries { @entries.has(entry) or other.entries.has(entry) }
-  claim every entry in @entries {
-    result.entries.count(it => it.sea == entry.sea and it.order == entry.order)
-      == @entries.count(it => it.sea == entry.sea and it.order == entry.order)
-  }
-
-  logged = Set.of(@entries.map(it => (it.sea, it.order)))
-  missing = other.entries.filter(it => not logged.has((it.sea, copy it.order)))
-  Logbook { entries: @entries + missing }
-}
-
-// Adds the dives of `newer`, each in place of any entry for its order in its sea.
-pub fn Logbook.with_newer(self, newer: Logbook) -> Logbook {
-  claim every entry in newer.entries { result.entries.has(entry) }
-  claim every entry in @entries { result.entries.has(entry) or newer.has_order_of(entry) }
+// Joins two logbooks. Where both have a dive, `added` wins, and its entries go last.
+pub fn Logbook.adding_or_replacing(self, added: Logbook) -> Logbook {
+  claim every entry in added.entries { result.entries.has(entry) }
+  claim every entry in @entries { result.entries.has(entry) or added.lists(entry) }
 
   // No dive is made up, left beside the one that replaces it, or listed again.
   claim every entry in result.entries {
-    newer.entries.has(entry) or (@entries.has(entry) and not newer.has_order_of(entry))
+    added.entries.has(entry) or (@entries.has(entry) and not added.lists(entry))
   }
 
   claim every entry in result.entries {
-    source = if newer.has_order_of(entry) { newer } else { self }
+    source = if added.lists(entry) { added } else { self }
     result.entries.count(it => it == entry) <= source.entries.count(it => it == entry)
   }
 
-  Logbook { entries: @entries.filter(it => not newer.has_order_of(it)) + newer.entries }
+  // So logging one dive leaves just one entry for it.
+  claim every entry in added.entries { result.times_listed(entry) == added.times_listed(entry) }
+
+  // `added` has only a few dives, so searching it is quicker than a set.
+  kept = @entries.filter(entry => not added.entries.any(it => it.dive() == entry.dive()))
+  Logbook { entries: kept + added.entries }
 }
 
-fn Logbook.has_order_of(self, entry: Entry) -> Bool {
-  @entries.any(it => it.sea == entry.sea and it.order == entry.order)
-}
+// Joins two logbooks. Where both have a dive, this one wins, and its entries stay first.
+pub fn Logbook.adding_if_absent(self, added: Logbook) -> Logbook {
+  claim every entry in @entries { result.entries.has(entry) }
+  claim every entry in added.entries { result.entries.has(entry) or @lists(entry) }
 
-// An order has one entry for each sea, since it always has the same fate there.
-pub fn Logbook.record(edit self, entry: Entry) {
-  claim @entries.count(it => it.sea == entry.sea and it.order == entry.order) == 1
-  claim @entries.has(entry)
+  // No dive is made up, or listed again.
+  claim every entry in result.entries { @entries.has(entry) or added.entries.has(entry) }
+  claim every entry in @entries { result.times_listed(entry) == @times_listed(entry) }
 
-  // No other dive is forgotten or made up.
-  claim every other in old @entries {
-    (other.sea == entry.sea and other.order == entry.order) or @entries.has(other)
-  }
-
-  claim every other in @entries { other == entry or (old @entries).has(other) }
-
-  // Nor is one listed again.
-  claim every other in old @entries {
-    @entries.count(it => it == other) <= (old @entries).count(it => it == other)
-  }
-
-  @entries.retain(other => other.sea != entry.sea or other.order != entry.order)
-  @entries.push(entry)
+  listed = Set.of(@entries.map(it => it.dive()))
+  Logbook { entries: @entries + added.entries.filter(it => not listed.has(it.dive())) }
 }
 
 pub fn Logbook.entries_in(self, sea: Sea) -> List<Entry> {

@@ -22,7 +22,7 @@ pub live is_damaged = @strict_reader.is_unreadable
 
 // If the text is damaged, the dives that this tab read earlier make up for any that have gone.
 live saved_dives = if @is_damaged {
-  @lenient_reader.value.with_missing(@strict_reader.value)
+  @lenient_reader.value.adding_if_absent(@strict_reader.value)
 } else {
   @strict_reader.value
 }
@@ -31,11 +31,11 @@ live saved_dives = if @is_damaged {
 var unsaved_dives = Logbook {}
 
 // What the page lists, and what the next save writes.
-pub live logbook = @saved_dives.with_newer(@unsaved_dives)
+pub live logbook = @saved_dives.adding_or_replacing(@unsaved_dives)
 
 // Lists a finished dive, and saves it along with any that couldn't be saved before.
 pub fn log(entry: Entry) {
-  @unsaved_dives.record(entry)
+  @unsaved_dives = @unsaved_dives.adding_or_replacing(Logbook { entries: [entry] })
 
   // This tab may not have heard of the latest save.
   read_again()
