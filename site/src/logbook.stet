@@ -1,6 +1,7 @@
-// The record of finished dives, which is kept in the browser.
+// The record of finished dives. saving.stet keeps it in the browser, and saved_text.stet reads it
+// back.
 import json { Json }
-import ./order { Kind, Order, founders }
+import ./order { Kind, Order }
 import ./sea { Sea }
 
 pub data Entry { sea: Sea, order: Order, meters: Int }
@@ -21,70 +22,6 @@ spec fn Logbook.lists(self, entry: Entry) -> Bool { @entries.any(it => are_same_
 
 spec fn Logbook.times_listed(self, entry: Entry) -> Int {
   @entries.count(it => are_same_dive(it, entry))
-}
-
-// No colony is shorter than its founders.
-fn Entry.is_possible(self) -> Bool { @meters >= founders.size }
-
-// What saved text has under each of its names.
-type Fields = Map<Text, json.RawJson>
-
-// Reads a saved logbook that has no damage. A blank one, or `{}`, has no dives to lose.
-pub fn read_sound(text: Str) -> Logbook? {
-  claim if result is some(logbook) {
-    every entry in logbook.entries { entry.meters >= founders.size }
-  }
-
-  if text.is_blank() { return Logbook {} }
-
-  // Decoding a Logbook takes a missing list for an empty one, and skips any other name.
-  fields = try json.try_decode<Fields>(text)
-  if not fields.is_empty() and listed_texts(fields) is none { return none }
-  if not readable(stray_texts(fields)).is_empty() { return none }
-  logbook = try json.try_decode<Logbook>(text)
-  if logbook.entries.all(it => it.is_possible()) { logbook } else { none }
-}
-
-// The dives that can be read in a saved logbook, which may be damaged.
-pub fn salvage(text: Str) -> Logbook {
-  claim every entry in result.entries { entry.meters >= founders.size }
-
-  if json.try_decode<Fields>(text) is some(fields) and listed_texts(fields) is some(listed) {
-    strays = Logbook { entries: readable(stray_texts(fields)) }
-    return Logbook { entries: readable(listed) }.adding_if_absent(strays)
-  }
-
-  // Even the list is broken.
-  Logbook { entries: readable(braced_texts(text)) }
-}
-
-fn readable(texts: [Text]) -> List<Entry> {
-  texts.filter_map(it => json.try_decode<Entry>(it)).filter(it => it.is_possible())
-}
-
-fn listed_texts(fields: Fields) -> List<Text>? {
-  list = try fields.get("entries")
-  (try json.try_decode<List<json.RawJson>>(list.text())).map(it => it.json())
-}
-
-// What may be entries outside the list.
-fn stray_texts(fields: Fields) -> List<Text> {
-  var texts = List<Text>()
-  for name, value in fields {
-    if name != "entries" { texts.append(braced_texts(value.text())) }
-  }
-
-  texts
-}
-
-// The page writes no braces inside an entry, so those mark each one out.
-fn braced_texts(text: Str) -> List<Text> {
-  var texts = List<Text>()
-  for piece in text.split('{') {
-    if piece.cut('}') is (inside, some(_)) { texts.push("\{{inside}}") }
-  }
-
-  texts
 }
 
 // Joins two logbooks. Where both have a dive, `added` wins, and its entries go last.

@@ -1,8 +1,10 @@
 // Keeps the logbook in the browser's storage, which other tabs share, and which may be full or
-// damaged. logbook.stet has the rules for reading saved text and for joining two logbooks.
+// damaged. saved_text.stet says what counts as damage, and logbook.stet how two logbooks are
+// joined.
 import storage
 import widgets/toasts
-import ./logbook { Entry, Logbook, read_sound, salvage }
+import ./logbook { Entry, Logbook }
+import ./saved_text { read_sound, salvage }
 
 const storage_key = "logbook"
 
