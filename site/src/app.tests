@@ -1,9 +1,8 @@
 import json
 import test_tabs { BoundingBox, BrowserTab, becomes_true, css, wait }
-import ./dive { Dive }
 import ./helpers {
-  dive_to_the_end, finished_dive, headline, open_game, open_on_screen, order_of, shown_order,
-  write_order,
+  dive_to_the_end, finish, finished_dive, has_broken, headline, open_game, order_of, played_to,
+  shown_order, write_order,
 }
 import ./logbook { Entry, Logbook }
 
@@ -38,12 +37,6 @@ test "a colony grows, stalls, starves and breaks, and then another can be releas
   expect tab.is_enabled("Release")
 }
 
-fn length_after(beats: Int) -> Text {
-  var dive = Dive(:monterey, order_of("SFO"))
-  for _ in 0..beats { dive.step() }
-  "{dive.colony.meters()} m"
-}
-
 test "the clock gives ten beats a second, or forty when it's fast, and none while it's paused" {
   tab = open_game()
   tab.click("Release")
@@ -53,7 +46,8 @@ test "the clock gives ten beats a second, or forty when it's fast, and none whil
   tab.click("Pause")
   expect tab.is_visible("Paused.")
   wait(3s)
-  expect headline(tab) == length_after(3 * beats_a_second)
+  expect headline(tab)
+    == "{played_to(:monterey, order_of("SFO"), 3 * beats_a_second).colony.meters()} m"
 }
 
 test "changing the order or the sea after a dive goes back to planning" {
@@ -72,8 +66,7 @@ test "changing the order or the sea after a dive goes back to planning" {
 test "a copied link gives a friend the reported dive, whatever has been written since" {
   tab = open_game()
   tab.click("Gulf Stream")
-  write_order(tab, "OFFF")
-  dive_to_the_end(tab)
+  finish(tab, "OFFF")
   tab.click("Add swimmer")
   tab.click("Ningaloo Deep")
   tab.click("Copy a link to this dive")
@@ -97,7 +90,7 @@ fn off_screen(tab: BrowserTab, width: Int) -> List<BoundingBox> {
 
 test "the longest order fits any screen from 320 px up, before, during and after its dive" {
   set_time_limit(180s)
-  tab = open_on_screen("/?order=SSFOFFSSSF", 320, 740, is_touch: each(true, false))
+  tab = open_game("/?order=SSFOFFSSSF", size: (320, 740), is_touch: each(true, false))
   for step in [
     "Field guide",
     "Release",
@@ -128,7 +121,7 @@ fn expect_to_fit(tab: BrowserTab, width: Int) {
 
 test "by touch or mouse, the page and the seas' names fit a phone" {
   set_time_limit(120s)
-  tab = open_on_screen("/?order=SSFOFFSSSF", 320, 740, is_touch: each(true, false))
+  tab = open_game("/?order=SSFOFFSSSF", size: (320, 740), is_touch: each(true, false))
   widths = [320, 360, 375, 390]
   for width in widths { expect_to_fit(tab, width) }
   dive_to_the_end(tab)
@@ -157,7 +150,7 @@ test "the longest colony in each sea, and the last to break, can be skipped to t
   tab.click("Release")
   wait(1s)
   tab.click("Skip to the break")
-  expect headline(tab) == length and tab.is_visible("The stem has broken.")
+  expect headline(tab) == length and has_broken(tab)
 }
 
 test "an order that hasn't been released is still there after a reload, in its sea" {

@@ -1,18 +1,16 @@
-import ./order { read_order }
-
-fn kinds(letters: Str) -> List<Kind> { read_order(letters) else panic("that isn't an order") }
+import ./helpers { order_of }
 
 fn chain(letters: Str, store: Int = 1) -> List<Member> {
-  kinds(letters).map(kind => Member { kind, store })
+  order_of(letters).map(kind => Member { kind, store })
 }
 
 test "the stem sags between floats, and droops behind the last one" {
-  expect sags(kinds("OFFSFFOFFF")) == [0, 1, 2, 3, 2, 1, 0, 1, 2, 3]
+  expect sags(order_of("OFFSFFOFFF")) == [0, 1, 2, 3, 2, 1, 0, 1, 2, 3]
   expect [1, 2, 3, 9].map(layer_reached) == [:upper, :middle, :deep, :deep]
 }
 
 test "a sag is the distance to the nearest float" (rest: List<Kind>) {
-  all = kinds("O") + rest
+  all = order_of("O") + rest
   for place, sag in sags(all) {
     var nearest = place
     for other, kind in all {

@@ -1,11 +1,10 @@
-import ./helpers { finished_dive, order_of }
+import ./helpers { finished_dive, order_of, played_to }
 import ./ledger { Ledger }
 import ./order { founders }
 
 test "every dive ends, and its food is just the prey that it caught" (sea: Sea, order: Order) {
   set_time_limit(120s)
-  var dive = Dive(sea, order)
-  for _ in 0..2000 { dive.step() }
+  dive = played_to(sea, order, 2000)
   expect dive.is_over()
   ledger = Ledger(dive.colony)
   expect ledger.caught == sea.prey_units * Layer.all.sum(layer => dive.haul(layer).caught)
@@ -78,8 +77,7 @@ test "skipping to the break gives the same dive as watching it" (
   beats: u8,
 ) {
   set_time_limit(120s)
-  var watched = Dive(sea, order)
-  for _ in 0..beats { watched.step() }
+  var watched = played_to(sea, order, beats)
   var skipped = copy watched
   skipped.finish()
   while not watched.is_over() { watched.step() }

@@ -1,14 +1,11 @@
 // Adding a member to a dive that's under way.
-import test_tabs { BrowserTab, becomes_true, css, wait }
+import test_tabs { BrowserTab, css, wait }
 import ./helpers {
-  dive_to_the_end, headline, open_game, shown_order, slide_to, slider, slider_label, write_order,
+  dive_to_the_end, headline, hint, listed_dives, lit_members, open_game, play_past, shown_order,
+  slide_to, slider, slider_label, watch_to_the_break, write_order,
 }
 
 with test_tabs
-
-fn play_past(tab: BrowserTab, beat: Int) {
-  expect becomes_true(60s, () => tab.value(slider()).to_int() is some(shown) and shown > beat)
-}
 
 fn release_and_slide_to(tab: BrowserTab, beat: Int) {
   tab.click("Release")
@@ -18,15 +15,6 @@ fn release_and_slide_to(tab: BrowserTab, beat: Int) {
 
 fn addable(tab: BrowserTab) -> Text {
   Kind.all.filter(kind => tab.is_enabled("Add {kind.name}")).map(kind => kind.letter).join("")
-}
-
-fn hint(tab: BrowserTab) -> Text { tab.texts(css(".hints p")).join("|") }
-
-fn lit(tab: BrowserTab) -> List<Text> { tab.texts(css(".bead[aria-current=true]")) }
-
-fn logged(tab: BrowserTab) -> List<Text> {
-  tab.click("Logbook")
-  tab.texts(css("td .letters, td .meters"))
 }
 
 fn figures(tab: BrowserTab) -> List<Text> {
@@ -51,7 +39,7 @@ test "a member added at a paused beat changes no figure, and only the longer ord
   expect tab.is_visible("8,424 units caught") and tab.texts(css(".verdict .letters")) == ["S F F O"]
   tab.click("Copy a link to this dive")
   expect (tab.copied() else "").ends_with("/?sea=monterey&order=SFFO")
-  expect logged(tab) == ["S F F O", "49 m"]
+  expect listed_dives(tab) == ["SFFO 49 m"]
 }
 
 test "a rival stays, and Resume plays the longer order to its break" {
@@ -71,9 +59,9 @@ test "a rival stays, and Resume plays the longer order to its break" {
   slide_to(tab, 200)
   expect headline(tab) == "38 m" and tab.is_visible("12 m ahead of SFO")
   tab.click("Resume")
-  expect becomes_true(30s, () => tab.is_visible("The stem has broken."))
+  watch_to_the_break(tab)
   expect slider_label(tab) == "Beat 764 of 764" and headline(tab) == "79 m"
-  expect logged(tab) == ["S S O F F F", "79 m", "S F O", "32 m"]
+  expect listed_dives(tab) == ["SSOFFF 79 m", "SFO 32 m"]
 }
 
 test "adding at an earlier beat drops the later ones, and keeps those before it" {
@@ -137,15 +125,16 @@ test "nothing is added while a dive plays, and adding to a finished one takes it
   slide_to(tab, 7)
   tab.click("Add feeder")
   expect headline(tab) == "Monterey Canyon" and tab.is_enabled("Release")
-  expect logged(tab) == ["S F O", "32 m"]
+  expect listed_dives(tab) == ["SFO 32 m"]
 }
 
 test "a member that's added as the first turn ends is lit, and buds next" {
   tab = open_game()
   release_and_slide_to(tab, 19)
-  expect headline(tab) == "7 m" and lit(tab) == ["Swimmer"]
+  expect headline(tab) == "7 m" and lit_members(tab) == ["Swimmer"]
   tab.click("Add float")
-  expect lit(tab) == ["Float"] and tab.count(css(".bead:last-child[aria-current=true]")) == 1
+  expect lit_members(tab) == ["Float"]
+    and tab.count(css(".bead:last-child[aria-current=true]")) == 1
   tab.click("Resume")
   play_past(tab, 20)
   for _ in 0..8 { tab.press_in(css("#sea"), "right") }

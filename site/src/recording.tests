@@ -1,4 +1,4 @@
-import ./helpers { finished_recording, order_of }
+import ./helpers { finished_recording, order_of, played_to }
 import ./ledger { Ledger }
 import ./order { spell }
 import ./sea { Layer }
@@ -6,19 +6,13 @@ import ./sea { Layer }
 type Move = play(beats: u8) | go_to(beat: i16) | go_back(beats: u8) | finish
 type Moves = List<Move> where it.size <= 8
 
-// The model keeps two numbers, and plays the dive from its release to show a beat.
-fn played_to(sea: Sea, order: Order, beat: Int) -> Dive {
-  var dive = Dive(sea, order)
-  for _ in 0..beat { dive.step() }
-  dive
-}
-
 fn expect_same(one: Dive, other: Dive) {
   expect one.beat == other.beat and one.colony == other.colony
   expect one.water.meters == other.water.meters and one.water.drifted == other.water.drifted
   expect one.condition() == other.condition()
 }
 
+// The model keeps two numbers, and plays the dive from its release to show a beat.
 test "however a beat is reached, it's the one that plain play gives, and so is the ending" (
   sea: Sea,
   order: Order,

@@ -1,5 +1,5 @@
 import test_tabs { BrowserTab, css, wait }
-import ../helpers { dive_to_the_end, open_game, slide_to, slider_label, write_order }
+import ../helpers { dive_to_the_end, finish, open_game, slide_to, slider_label, write_order }
 
 with test_tabs
 
@@ -96,8 +96,7 @@ test "the scales still fit a dive that's longer and later than its rival" {
   tab = open_game("/?sea=ningaloo&order=FO")
   dive_to_the_end(tab)
   for label in ["Logbook", "Compare FO"] { tab.click(label) }
-  write_order(tab, "SSFFSS")
-  dive_to_the_end(tab)
+  finish(tab, "SSFFSS")
   expect corners(tab, ".rival").last() == (190, 11) and corners(tab, ".own").last() == (690, 93)
   expect fits(tab, ".own") and tab.count(css(".chart text.level")) == 6
 }

@@ -1,7 +1,7 @@
-import test_tabs { BoundingBox, BrowserTab, becomes_true, css, wait }
+import test_tabs { BoundingBox, BrowserTab, css, wait }
 import ../helpers {
-  dive_to_the_end, headline, open_game, open_on_screen, shown_order, slide_to, slider_label,
-  write_order,
+  dive_to_the_end, has_broken, headline, hint, listed_dives, lit_members, open_game, shown_order,
+  slide_to, slider_label, watch_to_the_break, write_order,
 }
 
 with test_tabs
@@ -34,14 +34,14 @@ test "an empty order can't be released, and a full one can't be added to" {
 test "the order and the sea are fixed while a dive plays, until the colony is called back" {
   tab = open_game()
   tab.click("Release")
-  expect tab.texts(css(".bead[aria-current=true]")) == ["Swimmer"]
-  expect tab.texts(css(".hints p"))
-    == ["The lit member buds next. Point at the colony for a closer look. Pause to add a member."]
+  expect lit_members(tab) == ["Swimmer"]
+  expect hint(tab)
+    == "The lit member buds next. Point at the colony for a closer look. Pause to add a member."
   expect tab.is_disabled("Gulf Stream")
   expect tab.is_disabled("Add float") and tab.is_disabled("Clear")
   expect not tab.is_visible("Remove float 3")
   tab.click("Call it back")
-  expect tab.texts(css(".hints p")) == ["It repeats as the colony grows. Drag to rearrange it."]
+  expect hint(tab) == "It repeats as the colony grows. Drag to rearrange it."
   expect tab.is_enabled("Gulf Stream")
   expect tab.is_enabled("Add float") and tab.is_visible("Remove float 3")
   expect not tab.is_visible("Call it back") and tab.is_focused(css(".dock"))
@@ -62,7 +62,7 @@ test "the lit member is the one that buds next" {
   tab.click("Release")
   for (length, next) in [("6 m", "Float"), ("8 m", "Feeder")] {
     wait(1s)
-    expect tab.is_visible(length) and tab.texts(css(".bead[aria-current=true]")) == [next]
+    expect tab.is_visible(length) and lit_members(tab) == [next]
   }
 }
 
@@ -71,7 +71,7 @@ test "looking back through a finished dive lights the member that was to bud nex
   dive_to_the_end(tab)
   for (beat, lit) in [(0, "Swimmer"), (250, "Float"), (200, "Feeder"), (695, "")] {
     slide_to(tab, beat)
-    expect tab.texts(css(".bead[aria-current=true]")).join(" ") == lit
+    expect lit_members(tab).join(" ") == lit
   }
 }
 
@@ -81,11 +81,11 @@ test "a click on Call it back that comes just after the break doesn't clear the 
   tab.click("Release")
   tab.click("Fast")
   tab.hover("Call it back")
-  expect becomes_true(10s, () => tab.is_visible("The stem has broken."))
+  watch_to_the_break(tab, within: 10s)
   tab.pointer_down()
   tab.pointer_up()
   wait(1s)
-  expect shown_order(tab) == "Feeder Float" and tab.is_visible("The stem has broken.")
+  expect shown_order(tab) == "Feeder Float" and has_broken(tab)
 }
 
 const widths = [320, 360, 390, 430, 500, 600, 700, 800, 900, 1024, 1100, 1200, 1280, 1920]
@@ -127,10 +127,6 @@ fn start_short_dive(is_fast: Bool = true) -> BrowserTab {
   tab
 }
 
-fn has_broken(tab: BrowserTab) -> Bool { tab.is_visible("The stem has broken.") }
-
-fn watch_to_the_break(tab: BrowserTab) { expect becomes_true(30s, () => has_broken(tab)) }
-
 test "a click on Pause just after the break leaves the dive on the stage" {
   tab = start_short_dive(is_fast: false)
   watch_to_the_break(tab)
@@ -138,10 +134,9 @@ test "a click on Pause just after the break leaves the dive on the stage" {
   tab.pointer_down()
   tab.pointer_up()
   wait(4s)
-  expect tab.texts(css(".headline")) == ["11 m"] and has_broken(tab)
+  expect headline(tab) == "11 m" and has_broken(tab)
   expect tab.is_visible("352 units caught")
-  tab.click("Logbook")
-  expect tab.texts(css(".letters")) == ["F O"] and tab.texts(css(".meters")) == ["11 m"]
+  expect listed_dives(tab) == ["FO 11 m"]
 }
 
 test "Enter and Space do nothing just after the break, and the button keeps the focus" {
@@ -155,7 +150,7 @@ test "Enter and Space do nothing just after the break, and the button keeps the 
 
   wait(1s)
   tab.press("enter")
-  expect tab.texts(css(".headline")) == ["4 m"] and tab.is_focused("Pause")
+  expect headline(tab) == "4 m" and tab.is_focused("Pause")
 }
 
 type Means = mouse | finger | enter | space
@@ -240,8 +235,7 @@ test "a dive is logged at the break, and a changed order can be released at once
   tab.click("Add swimmer")
   tab.click("Release")
   expect tab.is_visible("4 m") and shown_order(tab) == "Feeder Float Swimmer"
-  tab.click("Logbook")
-  expect tab.texts(css(".letters")) == ["F O"] and tab.texts(css(".meters")) == ["11 m"]
+  expect listed_dives(tab) == ["FO 11 m"]
 }
 
 test "the wait ends just when the order or the sea is changed, even if it's changed back" {
@@ -300,14 +294,14 @@ fn tap_add_swimmer(tab: BrowserTab, times: Int) {
 }
 
 test "on a phone, a second tap on Swimmer adds a second swimmer" {
-  tab = open_on_screen("/?order=SSFOF", 390, 664)
+  tab = open_game("/?order=SSFOF", size: (390, 664), is_touch: true)
   tap_add_swimmer(tab, 2)
   expect tab.address() == "/?sea=monterey&order=SSFOFSS"
 }
 
 test "on a phone, nine taps in one spot fill an order, and a tenth changes nothing" {
   set_time_limit(120s)
-  tab = open_on_screen("/?order=S", each(320, 360, 390, 430), 664)
+  tab = open_game("/?order=S", size: (each(320, 360, 390, 430), 664), is_touch: true)
   for taps in [9, 1] {
     tap_add_swimmer(tab, taps)
     expect tab.address() == "/?sea=monterey&order=SSSSSSSSSS" and headline(tab) == "Monterey Canyon"
@@ -317,7 +311,7 @@ test "on a phone, nine taps in one spot fill an order, and a tenth changes nothi
 const steady_buttons = ".dock :is(.add, .primary)"
 
 test "on a phone, adding a member in a pause moves neither Resume nor the buttons that add" {
-  tab = open_on_screen("/?order=SSFOF", 390, 664)
+  tab = open_game("/?order=SSFOF", size: (390, 664), is_touch: true)
   for label in ["Release", "Pause"] { tab.tap(label) }
   expect slider_label(tab) == "Beat 0 of 0"
   tab.hover("Add swimmer")
@@ -329,7 +323,7 @@ test "on a phone, adding a member in a pause moves neither Resume nor the button
 }
 
 test "on a small phone, SFO's chain and Pause fit on the screen together" {
-  tab = open_on_screen("/", 390, 664)
+  tab = open_game("/", size: (390, 664), is_touch: true)
   tab.tap("Release")
   wait(3s)
   (sea, pause) = (tab.bounding_box(css("#sea")), tab.bounding_box("Pause"))
@@ -347,7 +341,7 @@ fn steady_places(tab: BrowserTab, width: Int) -> List<BoundingBox> {
 
 test "at any width, by touch or mouse, adding a member never moves the main or the add buttons" {
   set_time_limit(240s)
-  tab = open_on_screen("/?order=F", 320, 700, is_touch: each(true, false))
+  tab = open_game("/?order=F", size: (320, 700), is_touch: each(true, false))
   is_paused = each(false, true)
   for label in ["Release", if is_paused { "Pause" } else { "Call it back" }] { tab.click(label) }
   if not is_paused { tab.click("Clear") }

@@ -1,6 +1,6 @@
-import test_tabs { BrowserTab, becomes_true, css, wait }
+import test_tabs { BrowserTab, css, wait }
 import ../helpers {
-  dive_to_the_end, headline, open_game, slide_to, slider, slider_label, write_order,
+  dive_to_the_end, finish, headline, open_game, play_past, shown_beat, slide_to, slider_label,
 }
 
 with test_tabs
@@ -18,14 +18,9 @@ fn rivals(tab: BrowserTab) -> List<Text> {
 test "the stage compares lengths with the rival's at the beat shown" {
   set_time_limit(120s)
   tab = open_game()
-  for letters in ["F", "SFFO"] {
-    write_order(tab, letters)
-    dive_to_the_end(tab)
-  }
-
+  for letters in ["F", "SFFO"] { finish(tab, letters) }
   for label in ["Logbook", "Compare SFFO"] { tab.click(label) }
-  write_order(tab, "SFO")
-  dive_to_the_end(tab)
+  finish(tab, "SFO")
   expect [100, 130, 200, 695].map(beat => standing_at(tab, beat))
     == ["Level with SFFO", "1 m ahead of SFFO", "4 m behind SFFO", "17 m behind SFFO"]
   expect rivals(tab) == ["S F F O"]
@@ -39,8 +34,7 @@ test "a rival that has broken keeps its final length" {
   tab = open_game("/?sea=ningaloo&order=FO")
   dive_to_the_end(tab)
   for label in ["Logbook", "Compare FO"] { tab.click(label) }
-  write_order(tab, "SSFFSS")
-  dive_to_the_end(tab)
+  finish(tab, "SSFFSS")
   expect standing_at(tab, 300) == "47 m ahead of FO" and headline(tab) == "58 m"
   expect standing_at(tab, 690) == "82 m ahead of FO" and headline(tab) == "93 m"
 }
@@ -58,13 +52,11 @@ test "a rival can be chosen during a dive, and lasts until it's pressed again or
 
 fn commentary_of(tab: BrowserTab) -> Text { tab.texts(css(".condition")).join("") }
 
-fn beat_of(tab: BrowserTab) -> Int { tab.value(slider()).to_int() else panic("that isn't a beat") }
-
 test "a stall says that time hurries on in an unfinished dive, and not in a finished one" {
   set_time_limit(120s)
   tab = open_game("/?order=S")
   tab.click("Release")
-  expect becomes_true(60s, () => beat_of(tab) >= 400)
+  play_past(tab, 399)
   expect commentary_of(tab) == "Too little food to bud. Time hurries on…"
   tab.click("Skip to the break")
   expect slider_label(tab) == "Beat 928 of 928"
@@ -72,14 +64,14 @@ test "a stall says that time hurries on in an unfinished dive, and not in a fini
   expect commentary_of(tab) == "Too little food to bud."
   tab.click("Replay")
   wait(3s)
-  expect 427 <= beat_of(tab) <= 430 and commentary_of(tab) == "Too little food to bud."
+  expect 427 <= shown_beat(tab) <= 430 and commentary_of(tab) == "Too little food to bud."
 }
 
 test "the stage says that time hurries just when it does, however a beat is reached" {
   set_time_limit(180s)
   tab = open_game("/?order=S")
   tab.click("Release")
-  expect becomes_true(60s, () => beat_of(tab) >= 400)
+  play_past(tab, 399)
   for (steps, play) in [
     ("Pause", "Resume"), ("Skip to the break", "Replay"), ("Logbook, Open S", "Replay"),
   ] {
@@ -90,7 +82,7 @@ test "the stage says that time hurries just when it does, however a beat is reac
       slide_to(tab, beat)
       if is_played { tab.click(play) }
       wait(1s)
-      expect commentary_of(tab).contains("hurries") == (beat_of(tab) > beat + 10)
+      expect commentary_of(tab).contains("hurries") == (shown_beat(tab) > beat + 10)
     }
   }
 }
@@ -104,7 +96,7 @@ test "Fast stays pressed for the next dive, and a stall makes it no faster" {
   // The clock starts at the first frame, which is up to ten of these beats away.
   for (time, beat, has_stalled) in [(3s, 120, false), (7s, 400, true), (3s, 520, true)] {
     wait(time)
-    expect beat - 10 <= beat_of(tab) <= beat
+    expect beat - 10 <= shown_beat(tab) <= beat
     if has_stalled {
       expect commentary_of(tab) == "Too little food to bud. Time hurries on…"
     }

@@ -1,23 +1,18 @@
 import random
-import test_tabs { BrowserTab, becomes_true, css, open_blank_tab, role, wait }
+import test_tabs { BrowserTab, css, role, wait }
 import ../helpers {
-  dive_to_the_end, headline, logbook_text, open_game, shown_order, slide_to, slider_label,
-  write_order,
+  dive_to_the_end, finish, headline, listed_dives, logbook_text, open_game, shown_order, slide_to,
+  slider_label, watch_to_the_break, write_order,
 }
 
 with test_tabs
 
 test "each order is logged once, longest first, and can be used again after a reload" {
   tab = open_game()
-  for letters in ["SFO", "SFFO", "F", "SFO"] {
-    write_order(tab, letters)
-    dive_to_the_end(tab)
-  }
-
+  for letters in ["SFO", "SFFO", "F", "SFO"] { finish(tab, letters) }
   tab.reload()
   expect tab.is_visible("Your record here is 49 m.")
-  tab.click("Logbook")
-  expect tab.texts(css(".meters")) == ["49 m", "32 m", "21 m"]
+  expect listed_dives(tab) == ["SFFO 49 m", "SFO 32 m", "F 21 m"]
   expect tab.count(css(".won")) == 3
   tab.click("Use SFFO")
   expect shown_order(tab) == "Swimmer Feeder Feeder Float"
@@ -33,9 +28,8 @@ test "a dive that's called back isn't logged, and one that's watched to its end 
   write_order(tab, "FO")
   tab.click("Release")
   tab.click("Fast")
-  expect becomes_true(10s, () => tab.is_visible("The stem has broken."))
-  tab.click("Logbook")
-  expect tab.texts(css(".meters")) == ["11 m"]
+  watch_to_the_break(tab, within: 10s)
+  expect listed_dives(tab) == ["FO 11 m"]
 }
 
 test "two tabs that dive at once are both logged" {
@@ -46,8 +40,7 @@ test "two tabs that dive at once are both logged" {
     second.click(step)
   }
 
-  first.click("Logbook")
-  expect first.texts(css(".meters")) == ["49 m", "32 m"]
+  expect listed_dives(first) == ["SFFO 49 m", "SFO 32 m"]
 }
 
 test "a damaged logbook or a full disk doesn't spoil a dive" {
@@ -61,8 +54,7 @@ test "a damaged logbook or a full disk doesn't spoil a dive" {
 test "a colony that's just as long as Calypso hasn't outgrown it" {
   tab = open_game("/?order=SSFFSS")
   dive_to_the_end(tab)
-  tab.click("Logbook")
-  expect tab.texts(css(".meters")) == ["42 m"] and tab.count(css(".won")) == 2
+  expect listed_dives(tab) == ["SSFFSS 42 m"] and tab.count(css(".won")) == 2
 }
 
 test "one order has its own entry and record in each sea" {
@@ -71,35 +63,19 @@ test "one order has its own entry and record in each sea" {
   tab.click("Ningaloo Deep")
   dive_to_the_end(tab)
   tab.reload()
-  tab.click("Logbook")
   for (sea, meters) in [("Ningaloo Deep", 93), ("Monterey Canyon", 42)] {
-    tab.click(sea)
-    expect tab.texts(css(".meters")) == ["{meters} m"]
+    expect listed_dives(tab, sea: sea) == ["SSFFSS {meters} m"]
     expect tab.is_visible("Your record here is {meters} m.")
   }
 }
 
-fn open_with_logbook(saved: Str) -> BrowserTab {
-  tab = open_blank_tab()
-  tab.store(:local, "logbook", saved)
-  tab.visit("/")
-  tab.set_frame_rate(4)
-  tab
-}
-
-fn lengths_in(tab: BrowserTab, sea: Str) -> List<Text> {
-  tab.click(sea)
-  tab.click("Logbook")
-  tab.texts(css(".meters"))
-}
-
 test "a logged length stays until its order next finishes a dive in that sea" {
-  tab = open_with_logbook(
-    `{"entries":[{"sea":"monterey","order":["swimmer","feeder","float"],"meters":50}]}`
+  tab = open_game(
+    saved: `{"entries":[{"sea":"monterey","order":["swimmer","feeder","float"],"meters":50}]}`
   )
   expect tab.is_visible("Your record here is 50 m.")
   dive_to_the_end(tab)
-  expect lengths_in(tab, "Monterey Canyon") == ["32 m"]
+  expect listed_dives(tab) == ["SFO 32 m"]
 }
 
 const warning = "Some saved dives couldn’t be read."
@@ -121,32 +97,31 @@ test "an entry that can't be read costs only itself, and the logbook warns of it
     "",
   )
   entries: List<Text> = [monterey_32, bad_entry, ningaloo_93]
-  tab = open_with_logbook(logbook_text(entries.filter(entry => entry != "")))
-  for (sea, lengths, trophies) in [
-    ("Ningaloo Deep", "93 m", 5),
+  tab = open_game(saved: logbook_text(entries.filter(entry => entry != "")))
+  for (sea, dives, trophies) in [
+    ("Ningaloo Deep", "SSFFSS 93 m", 5),
     ("Gulf Stream", "", 0),
-    ("Monterey Canyon", "32 m", 2),
+    ("Monterey Canyon", "SFO 32 m", 2),
   ] {
-    expect lengths_in(tab, sea).join(", ") == lengths and tab.count(css(".won")) == trophies
+    expect listed_dives(tab, sea: sea).join(", ") == dives and tab.count(css(".won")) == trophies
     expect tab.is_visible(warning) == (bad_entry != "")
   }
 
   expect tab.is_visible("Your record here is 32 m.")
-  write_order(tab, "F")
-  dive_to_the_end(tab)
+  finish(tab, "F")
   tab.reload()
-  expect lengths_in(tab, "Monterey Canyon") == ["32 m", "21 m"]
-  expect lengths_in(tab, "Ningaloo Deep") == ["93 m"]
+  expect listed_dives(tab, sea: "Monterey Canyon") == ["SFO 32 m", "F 21 m"]
+  expect listed_dives(tab, sea: "Ningaloo Deep") == ["SSFFSS 93 m"]
   expect is_in_storage(tab, bad_entry)
 }
 
 test "a logbook that can't be read at all is warned of, and stays in storage" {
   damaged = `{"entries":[{"sea":"mon`
-  tab = open_with_logbook(damaged)
-  expect lengths_in(tab, "Monterey Canyon") == [] and tab.is_visible(warning)
+  tab = open_game(saved: damaged)
+  expect listed_dives(tab) == [] and tab.is_visible(warning)
   dive_to_the_end(tab)
   tab.reload()
-  expect lengths_in(tab, "Monterey Canyon") == ["32 m"] and is_in_storage(tab, damaged)
+  expect listed_dives(tab) == ["SFO 32 m"] and is_in_storage(tab, damaged)
 }
 
 type Arrival = before_opening | from_another_tab | unheard
@@ -154,55 +129,55 @@ type Arrival = before_opening | from_another_tab | unheard
 test "no good dive or damaged text is lost, whenever the damage comes and however often" {
   set_time_limit(120s)
   arrival = each(Arrival.all)
-  tab = open_with_logbook(logbook_text([monterey_32]))
+  tab = open_game(saved: logbook_text([monterey_32]))
   var damaged = List<Text>()
   for (bad_entry, letters) in [(arctic_9, "SFO"), (`{"sea":"gu`, "F")] {
     damaged.push(logbook_text([monterey_32, bad_entry, ningaloo_93]))
     tab.store(:local, "logbook", damaged[damaged.size - 1], is_heard: arrival != :unheard)
     if arrival == :before_opening { tab.reload() }
     if arrival != :unheard {
-      expect lengths_in(tab, "Ningaloo Deep") == ["93 m"] and tab.is_visible(warning)
+      expect listed_dives(tab, sea: "Ningaloo Deep") == ["SSFFSS 93 m"] and tab.is_visible(warning)
     }
 
     tab.click("Monterey Canyon")
-    write_order(tab, letters)
-    dive_to_the_end(tab)
+    finish(tab, letters)
     tab.reload()
-    expect lengths_in(tab, "Ningaloo Deep") == ["93 m"] and not tab.is_visible(warning)
+    expect listed_dives(tab, sea: "Ningaloo Deep") == ["SSFFSS 93 m"]
+      and not tab.is_visible(warning)
   }
 
-  expect lengths_in(tab, "Monterey Canyon") == ["32 m", "21 m"]
+  expect listed_dives(tab, sea: "Monterey Canyon") == ["SFO 32 m", "F 21 m"]
   expect damaged.all(text => is_in_storage(tab, text))
 }
 
 test "an open tab keeps the dives that it has read, if the saved logbook is then ruined" {
-  tab = open_with_logbook(logbook_text([monterey_32, ningaloo_93]))
+  tab = open_game(saved: logbook_text([monterey_32, ningaloo_93]))
   tab.store(:local, "logbook", "ruined")
-  expect lengths_in(tab, "Monterey Canyon") == ["32 m"] and tab.is_visible(warning)
+  expect listed_dives(tab, sea: "Monterey Canyon") == ["SFO 32 m"] and tab.is_visible(warning)
 
   // This dive is one that's listed already, so the logbook is saved with nothing new in it.
   dive_to_the_end(tab)
   tab.reload()
-  expect lengths_in(tab, "Ningaloo Deep") == ["93 m"] and is_in_storage(tab, "ruined")
+  expect listed_dives(tab, sea: "Ningaloo Deep") == ["SSFFSS 93 m"] and is_in_storage(tab, "ruined")
 }
 
 test "repeating the latest dive saves it, if the saved logbook has been ruined since" {
-  tab = open_with_logbook(logbook_text([ningaloo_93, monterey_32]))
+  tab = open_game(saved: logbook_text([ningaloo_93, monterey_32]))
   tab.store(:local, "logbook", "ruined")
   dive_to_the_end(tab)
   tab.reload()
-  expect lengths_in(tab, "Monterey Canyon") == ["32 m"] and not tab.is_visible(warning)
-  expect lengths_in(tab, "Ningaloo Deep") == ["93 m"] and is_in_storage(tab, "ruined")
+  expect listed_dives(tab, sea: "Monterey Canyon") == ["SFO 32 m"] and not tab.is_visible(warning)
+  expect listed_dives(tab, sea: "Ningaloo Deep") == ["SSFFSS 93 m"] and is_in_storage(tab, "ruined")
 }
 
 test "another tab's later length replaces this tab's, even beside a damaged entry" {
-  tab = open_with_logbook(logbook_text([monterey_32.replace("32", "50")]))
+  tab = open_game(saved: logbook_text([monterey_32.replace("32", "50")]))
   tab.store(:local, "logbook", logbook_text([arctic_9, monterey_32]))
-  expect lengths_in(tab, "Monterey Canyon") == ["32 m"]
+  expect listed_dives(tab) == ["SFO 32 m"]
 }
 
 test "two tabs that dive at once over a damaged logbook are both logged" {
-  first = open_with_logbook(logbook_text([arctic_9, monterey_32]))
+  first = open_game(saved: logbook_text([arctic_9, monterey_32]))
   second = open_game("/?order=SFFO")
   write_order(first, "F")
   for step in ["Release", "Skip to the break"] {
@@ -211,7 +186,7 @@ test "two tabs that dive at once over a damaged logbook are both logged" {
   }
 
   for tab in [first, second] {
-    expect lengths_in(tab, "Monterey Canyon") == ["49 m", "32 m", "21 m"]
+    expect listed_dives(tab) == ["SFFO 49 m", "SFO 32 m", "F 21 m"]
   }
 
   expect is_in_storage(first, arctic_9)
@@ -219,23 +194,22 @@ test "two tabs that dive at once over a damaged logbook are both logged" {
 
 test "a full disk loses nothing from a damaged logbook, and new dives are saved once there's room" {
   damaged = logbook_text([monterey_32.replace("32", "50"), arctic_9, ningaloo_93])
-  tab = open_with_logbook(damaged)
+  tab = open_game(saved: damaged)
   tab.set_storage_full(true)
   dive_to_the_end(tab)
-  expect lengths_in(tab, "Monterey Canyon") == ["32 m"]
+  expect listed_dives(tab, sea: "Monterey Canyon") == ["SFO 32 m"]
   expect tab.stored(:local, "logbook") == damaged
   tab.set_storage_full(false)
-  write_order(tab, "F")
-  dive_to_the_end(tab)
+  finish(tab, "F")
   tab.reload()
-  expect lengths_in(tab, "Monterey Canyon") == ["32 m", "21 m"]
-  expect lengths_in(tab, "Ningaloo Deep") == ["93 m"] and is_in_storage(tab, damaged)
+  expect listed_dives(tab, sea: "Monterey Canyon") == ["SFO 32 m", "F 21 m"]
+  expect listed_dives(tab, sea: "Ningaloo Deep") == ["SSFFSS 93 m"] and is_in_storage(tab, damaged)
 }
 
 test "there's no warning of an empty or missing logbook" {
   set_time_limit(120s)
   saved: Text? = each(some(`{"entries":[]}`), some("\{}"), some(""), none)
-  tab = if saved is some(text) { open_with_logbook(text) } else { open_game() }
+  tab = open_game(saved: saved)
   tab.click("Logbook")
   expect tab.is_visible("No dive has ended here yet.") and not tab.is_visible(warning)
 }
@@ -243,7 +217,7 @@ test "there's no warning of an empty or missing logbook" {
 test "Open shows a logged order's real dive at its break, and only a release logs it again" {
   set_time_limit(120s)
   saved = logbook_text([monterey_32.replace("32", "50")])
-  tab = open_with_logbook(saved)
+  tab = open_game(saved: saved)
   write_order(tab, "F")
   for label in ["Logbook", "Open SFO"] { tab.click(label) }
   expect shown_order(tab) == "Swimmer Feeder Float" and tab.address() == "/?sea=monterey&order=SFO"
@@ -256,25 +230,20 @@ test "Open shows a logged order's real dive at its break, and only a release log
   expect slider_label(tab) == "Beat 695 of 695"
   for label in ["Logbook", "Compare SFO"] { tab.click(label) }
   expect tab.is_visible("Level with SFO")
-  expect lengths_in(tab, "Monterey Canyon") == ["50 m"] and tab.stored(:local, "logbook") == saved
+  expect listed_dives(tab) == ["SFO 50 m"] and tab.stored(:local, "logbook") == saved
   dive_to_the_end(tab)
-  expect lengths_in(tab, "Monterey Canyon") == ["32 m"]
+  expect listed_dives(tab) == ["SFO 32 m"]
 }
 
 test "Open ends a replay, mends no damaged logbook, and is unavailable in an unfinished dive" {
   damaged = logbook_text([monterey_32, arctic_9])
-  tab = open_with_logbook(damaged)
+  tab = open_game(saved: damaged)
   for label in ["Logbook", "Open SFO", "Replay", "Logbook", "Open SFO"] { tab.click(label) }
   wait(1s)
   expect slider_label(tab) == "Beat 695 of 695"
   expect tab.stored_keys(:local) == ["logbook"] and tab.stored(:local, "logbook") == damaged
   for label in ["Release", "Logbook", "Pause"] { tab.click(label) }
   expect tab.is_disabled("Open SFO") and tab.is_disabled("Use SFO")
-}
-
-fn finish(tab: BrowserTab, letters: Str) {
-  write_order(tab, letters)
-  dive_to_the_end(tab)
 }
 
 fn says_unsaved(tab: BrowserTab) -> Bool {
@@ -302,9 +271,9 @@ test "once there's room after a failed save, the next dive's save keeps both tab
   finish(second, "F")
   second.close()
   finish(first, "SFOFFF")
-  expect lengths_in(first, "Monterey Canyon") == ["61 m", "43 m", "32 m", "21 m"]
+  expect listed_dives(first) == ["SFOFFF 61 m", "SSF 43 m", "SFO 32 m", "F 21 m"]
   first.reload()
-  expect lengths_in(first, "Monterey Canyon") == ["61 m", "43 m", "32 m", "21 m"]
+  expect listed_dives(first) == ["SFOFFF 61 m", "SSF 43 m", "SFO 32 m", "F 21 m"]
   expect first.is_visible("Your record here is 61 m.")
 }
 
@@ -319,19 +288,14 @@ test "a second dive that can't be saved brings the notice back, and a save takes
   wait(1s)
   expect not says_unsaved(tab)
   tab.reload()
-  expect lengths_in(tab, "Monterey Canyon") == ["49 m", "43 m", "32 m", "21 m"]
-}
-
-fn listed_orders(tab: BrowserTab) -> List<Text> {
-  tab.click("Logbook")
-  tab.texts(css("td .letters")).map(letters => letters.replace(" ", "")).sorted()
+  expect listed_dives(tab) == ["SFFO 49 m", "SSF 43 m", "SFO 32 m", "F 21 m"]
 }
 
 // The model is the dives that are safe, and those that each tab has said it couldn't save.
 test "a listed dive survives a reload unless the page said so, whatever two tabs do" {
   set_time_limit(180s)
   var dice = random.new(each(1, 2, 3, 4))
-  tabs = [open_with_logbook(logbook_text([monterey_32])), open_game()]
+  tabs = [open_game(saved: logbook_text([monterey_32])), open_game()]
   orders = ["S", "F", "O", "SS", "SO", "FO", "OF", "OO"]
   var safe: List<Text> = ["SFO"], unsaved = List.filled(2, List<Text>())
   var is_damaged = false, damaged_texts = List<Text>()
@@ -367,7 +331,8 @@ test "a listed dive survives a reload unless the page said so, whatever two tabs
 
     wait(500ms)
     for index, other in tabs {
-      expect listed_orders(other) == Set.of(safe + unsaved[index]).keys().sorted()
+      expect listed_dives(other).map(row => Text(row.cut(' ').0)).sorted()
+        == Set.of(safe + unsaved[index]).keys().sorted()
       expect other.is_visible(warning) == is_damaged and not says_unsaved(other)
     }
   }
@@ -388,10 +353,10 @@ test "a logbook whose list has the wrong name is damaged, and loses no dive" {
   tab = open_game()
   for letters in ["SFO", "F"] { finish(tab, letters) }
   damaged = edit_saved_text(tab, [("entries", "entriez")])
-  expect lengths_in(tab, "Monterey Canyon") == ["32 m", "21 m"] and tab.is_visible(warning)
+  expect listed_dives(tab) == ["SFO 32 m", "F 21 m"] and tab.is_visible(warning)
   finish(tab, "SFFO")
   tab.reload()
-  expect lengths_in(tab, "Monterey Canyon") == ["49 m", "32 m", "21 m"]
+  expect listed_dives(tab) == ["SFFO 49 m", "SFO 32 m", "F 21 m"]
   expect not tab.is_visible(warning) and tab.stored(:local, "logbook.unread") == damaged
 }
 
@@ -400,7 +365,7 @@ test "a saved length under the founders' 4 m makes its entry unreadable" {
   tab = open_game()
   for letters in ["SFO", "F", "SSF"] { finish(tab, letters) }
   _ = edit_saved_text(tab, [(":21", each(":-4", ":3")), (":43", ":4")])
-  expect lengths_in(tab, "Monterey Canyon") == ["32 m", "4 m"] and tab.is_visible(warning)
+  expect listed_dives(tab) == ["SFO 32 m", "SSF 4 m"] and tab.is_visible(warning)
 }
 
 test "dives that can't be saved bring one notice, and are listed and opened until a reload" {
@@ -414,14 +379,14 @@ test "dives that can't be saved bring one notice, and are listed and opened unti
   tab.click("OK")
   wait(1s)
   expect not says_unsaved(tab)
-  expect lengths_in(tab, "Monterey Canyon") == ["49 m", "43 m", "32 m"]
+  expect listed_dives(tab) == ["SFFO 49 m", "SSF 43 m", "SFO 32 m"]
   tab.click("Open SFO")
   expect slider_label(tab) == "Beat 695 of 695"
   tab.click("Clear")
   expect tab.is_visible("Your record here is 49 m.")
   tab.reload()
   tab.click("Clear")
-  expect lengths_in(tab, "Monterey Canyon") == ["43 m"]
+  expect listed_dives(tab) == ["SSF 43 m"]
   expect tab.is_visible("Your record here is 43 m.")
 }
 
@@ -432,10 +397,10 @@ test "each damaged text is copied to a key of its own" {
   first = edit_saved_text(tab, [("}]}", "}]}x")])
   finish(tab, "F")
   second = edit_saved_text(tab, [("}]}", "}]}y")])
-  expect lengths_in(tab, "Monterey Canyon") == ["32 m", "21 m"] and tab.is_visible(warning)
+  expect listed_dives(tab) == ["SFO 32 m", "F 21 m"] and tab.is_visible(warning)
   finish(tab, "SSF")
   tab.reload()
-  expect lengths_in(tab, "Monterey Canyon") == ["43 m", "32 m", "21 m"]
+  expect listed_dives(tab) == ["SSF 43 m", "SFO 32 m", "F 21 m"]
   expect not tab.is_visible(warning)
   expect tab.stored(:local, "logbook.unread") == first and first.ends_with("x")
   expect tab.stored(:local, "logbook.unread.2") == second and second.ends_with("y")
@@ -444,9 +409,9 @@ test "each damaged text is copied to a key of its own" {
 test "the Length heading turns the list around, and dives stay saved in the order they ended" {
   tab = open_game()
   for letters in ["SFO", "F", "SSF"] { finish(tab, letters) }
-  expect lengths_in(tab, "Monterey Canyon") == ["43 m", "32 m", "21 m"]
+  expect listed_dives(tab) == ["SSF 43 m", "SFO 32 m", "F 21 m"]
   tab.click(css("th button", text: "Length"))
-  expect tab.texts(css(".meters")) == ["21 m", "32 m", "43 m"]
+  expect listed_dives(tab) == ["F 21 m", "SFO 32 m", "SSF 43 m"]
   expect tab.stored(:local, "logbook")
     == `{"entries":[{"sea":"monterey","order":["swimmer","feeder","float"],"meters":32},`
       + `{"sea":"monterey","order":["feeder"],"meters":21},`

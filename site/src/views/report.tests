@@ -1,7 +1,7 @@
 import test_tabs { css, wait }
 import ../draw/paint { color_of }
 import ../helpers {
-  dive_to_the_end, finished_dive, headline, is_near, open_game, slider, slider_label, write_order,
+  dive_to_the_end, finish, finished_dive, headline, is_near, open_game, slider, slider_label,
 }
 import ../order { Kind }
 
@@ -73,8 +73,7 @@ test "the verdict comes at the break, and stays while the next order is written"
 test "a lanternfish that's caught behind the break is reported as lost" {
   tab = open_game()
   tab.click("Ningaloo Deep")
-  write_order(tab, "OFFF")
-  dive_to_the_end(tab)
+  finish(tab, "OFFF")
   expect tab.is_visible("10 m, no longer than a giant squid")
   expect tab.is_visible("Hunger reached the head, and all 10 members were lost.")
   expect tab.texts(css(".fates li"))[3..]

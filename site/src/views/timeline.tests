@@ -1,5 +1,8 @@
-import test_tabs { BrowserTab, becomes_true, css, wait }
-import ../helpers { dive_to_the_end, headline, open_game, slide_to, slider, slider_label }
+import test_tabs { BrowserTab, css, wait }
+import ../helpers {
+  dive_to_the_end, has_broken, headline, listed_dives, lit_members, open_game, play_past,
+  shown_beat, slide_to, slider, slider_label, watch_to_the_break,
+}
 
 with test_tabs
 
@@ -20,7 +23,7 @@ test "the gauges, the lens and the report show the chosen beat, and the verdict 
   for _ in 0..26 { tab.press_in(css("#sea"), "right") }
   expect tab.has_text(css(".inspector h3"), "at 26 m") and tab.texts(css(".inspector dd"))[4] == "1"
   tab.press_in(slider(), "end")
-  expect tab.is_visible("5,856 units caught") and tab.is_visible("The stem has broken.")
+  expect tab.is_visible("5,856 units caught") and has_broken(tab)
   tab.press("left")
   expect slider_label(tab) == "Beat 694 of 695"
     and tab.texts(css(".fates li"))[4] == "Still stored 753"
@@ -48,8 +51,6 @@ test "arrows move one beat and the page keys fifty, and none goes past an end" {
   }
 }
 
-fn shown_beat(tab: BrowserTab) -> Int { tab.value(slider()).to_int() else panic("there's no beat") }
-
 test "a pointer or a finger drags the slider, and the stage follows before it's let go" {
   tab = open_game()
   tab.resize(390, 844)
@@ -74,13 +75,13 @@ test "moving the slider pauses an unfinished dive, which goes on from there to t
   tab = open_game()
   tab.click("Release")
   expect slider_label(tab) == "Beat 0 of 0"
-  expect becomes_true(30s, () => shown_beat(tab) > 270)
+  play_past(tab, 270, within: 30s)
   furthest = shown_beat(tab)
   slide_to(tab, 250)
   wait(1s)
   expect slider_label(tab) == "Beat 250 of {furthest}" and tab.is_visible("Paused.")
   expect headline(tab) == "27 m" and tab.is_visible("2,328 units caught")
-  expect tab.texts(css(".bead[aria-current=true]")) == ["Float"]
+  expect lit_members(tab) == ["Float"]
   expect tab.stored(:local, "logbook") is none and not tab.is_visible("Replay")
   expect tab.count(css(".moments")) == 0
   tab.click("Resume")
@@ -92,8 +93,7 @@ test "moving the slider pauses an unfinished dive, which goes on from there to t
   expect headline(tab) == "20 m"
   tab.click("Skip to the break")
   expect slider_label(tab) == "Beat 695 of 695"
-  tab.click("Logbook")
-  expect tab.texts(css(".meters")) == ["32 m"]
+  expect listed_dives(tab) == ["SFO 32 m"]
 }
 
 test "a change of order or sea removes the slider, and returns the report to the break" {
@@ -159,7 +159,7 @@ test "a release or a change of order ends a replay" {
 test "Release works in a replay that began during the wait after the break" {
   tab = open_game("/?sea=ningaloo&order=FO")
   for label in ["Release", "Fast"] { tab.click(label) }
-  expect becomes_true(10s, () => tab.is_visible("The stem has broken."))
+  watch_to_the_break(tab, within: 10s)
   expect tab.is_disabled("Release")
   for label in ["Replay", "Release"] { tab.click(label) }
   expect slider_label(tab) == "Beat 0 of 0"
