@@ -1,11 +1,96 @@
-// Adding a member to a dive that's under way.
+// What stays on the stage, which dives are logged, and adding a member during a dive.
 import test_tabs { BrowserTab, css, wait }
 import ./helpers {
-  dive_to_the_end, headline, hint, listed_dives, lit_members, open_game, play_past, shown_order,
-  slide_to, slider, slider_label, watch_to_the_break, write_order,
+  dive_to_the_end, headline, hint, is_replaying, listed_dives, lit_members, logbook_text,
+  monterey_32, open_game, play_past, shown_beat, shown_order, slide_to, slider, slider_label,
+  watch_to_the_break, write_order,
 }
 
 with test_tabs
+
+// What stays on the stage.
+
+test "changing the order or the sea after a dive goes back to planning" {
+  tab = open_game()
+  dive_to_the_end(tab)
+  expect headline(tab) == "32 m"
+  write_order(tab, "SSFFSS")
+  expect headline(tab) == "Monterey Canyon"
+  dive_to_the_end(tab)
+  tab.click("Ningaloo Deep")
+  expect headline(tab) == "Ningaloo Deep"
+  dive_to_the_end(tab)
+  expect headline(tab) == "93 m" and tab.is_visible("Longer than every ship here")
+}
+
+test "a pause doesn't carry over to the next dive" {
+  tab = open_game()
+  tab.click("Release")
+  tab.click("Pause")
+  expect tab.is_visible("Resume")
+  tab.click(each("Skip to the break", "Call it back"))
+  tab.click("Release")
+  expect tab.is_visible("Pause")
+}
+
+test "a change of order or sea removes the slider, and returns the report to the break" {
+  (change, undo) = each(("Add feeder", "Remove feeder 4"), ("Gulf Stream", "Monterey Canyon"))
+  tab = open_game()
+  dive_to_the_end(tab)
+  slide_to(tab, 200)
+  tab.click("Monterey Canyon")
+  expect tab.is_visible("1,872 units caught")
+  tab.click(change)
+  expect tab.count(slider()) == 0 and tab.is_visible("5,856 units caught")
+  tab.click(undo)
+  expect slider_label(tab) == "Beat 695 of 695"
+}
+
+test "a release or a change of order ends a replay" {
+  tab = open_game()
+  dive_to_the_end(tab)
+  tab.click("Replay")
+  for label in ["Add feeder", "Remove feeder 4"] { tab.click(label) }
+  expect slider_label(tab) == "Beat 695 of 695" and not is_replaying(tab)
+  for label in ["Replay", "Release", "Pause"] { tab.click(label) }
+  wait(1s)
+  expect slider_label(tab) == "Beat 0 of 0"
+}
+
+// Which dives are logged.
+
+test "a dive that's called back isn't logged, and one that's watched to its end is" {
+  tab = open_game()
+  tab.click("Ningaloo Deep")
+  tab.click("Release")
+  tab.click("Call it back")
+  write_order(tab, "FO")
+  tab.click("Release")
+  tab.click("Fast")
+  watch_to_the_break(tab, within: 10s)
+  expect listed_dives(tab) == ["FO 11 m"]
+}
+
+test "a logged length stays until its order next finishes a dive in that sea" {
+  tab = open_game(saved: logbook_text([monterey_32.replace("32", "50")]))
+  expect tab.is_visible("Your record here is 50 m.")
+  dive_to_the_end(tab)
+  expect listed_dives(tab) == ["SFO 32 m"]
+}
+
+test "reaching the break again, by slider or by replay, doesn't log the dive again" {
+  tab = open_game()
+  dive_to_the_end(tab)
+
+  // Logging it again would put back the entry that another tab has removed.
+  tab.store(:local, "logbook", `{"entries":[]}`)
+  for beat in [0, 695, 690] { slide_to(tab, beat) }
+  tab.click("Replay")
+  wait(2s)
+  expect shown_beat(tab) == 695 and tab.stored(:local, "logbook") == `{"entries":[]}`
+}
+
+// Adding a member during a dive.
 
 fn release_and_slide_to(tab: BrowserTab, beat: Int) {
   tab.click("Release")

@@ -27,6 +27,11 @@ pub fn finished_recording(sea: Sea, letters: Str) -> Recording {
   Recording.finished(sea, order_of(letters))
 }
 
+// Entries for a saved logbook. There's no arctic sea, so the last can't be read.
+pub const monterey_32 = `{"sea":"monterey","order":["swimmer","feeder","float"],"meters":32}`
+pub const ningaloo_93 = `{"sea":"ningaloo","order":["swimmer","swimmer","feeder","feeder","swimmer","swimmer"],"meters":93}`
+pub const arctic_9 = `{"sea":"arctic","order":["feeder"],"meters":9}`
+
 pub fn logbook_text(entries: [Text]) -> Text { `{"entries":[` + entries.join(",") + "]}" }
 
 // These act on the page.
@@ -88,6 +93,8 @@ pub fn slider_label(tab: BrowserTab) -> Text { tab.name_of(slider()) }
 pub fn shown_beat(tab: BrowserTab) -> Int {
   tab.value(slider()).to_int() else panic("there's no beat")
 }
+
+pub fn is_replaying(tab: BrowserTab) -> Bool { tab.attribute("Replay", "aria-pressed") == "true" }
 
 pub fn shown_order(tab: BrowserTab) -> Text { tab.texts(css(".bead .name")).join(" ") }
 

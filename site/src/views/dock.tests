@@ -47,16 +47,6 @@ test "the order and the sea are fixed while a dive plays, until the colony is ca
   expect not tab.is_visible("Call it back") and tab.is_focused(css(".dock"))
 }
 
-test "a pause doesn't carry over to the next dive" {
-  tab = open_game()
-  tab.click("Release")
-  tab.click("Pause")
-  expect tab.is_visible("Resume")
-  tab.click(each("Skip to the break", "Call it back"))
-  tab.click("Release")
-  expect tab.is_visible("Pause")
-}
-
 test "the lit member is the one that buds next" {
   tab = open_game()
   tab.click("Release")
@@ -116,6 +106,8 @@ test "at any width, no button that changes the order takes the place of one of t
 
   expect unsafe_widths == Set<Int>()
 }
+
+// The wait after a break.
 
 // Releases FO in Ningaloo Deep, which breaks at 11 m. The pointer and the focus rest on Pause.
 fn start_short_dive(is_fast: Bool = true) -> BrowserTab {
@@ -253,6 +245,15 @@ test "the wait ends just when the order or the sea is changed, even if it's chan
   tab.hover("Release")
   press_by(tab, :mouse)
   expect tab.is_visible("4 m") == ends_the_wait
+}
+
+test "Release works in a replay that began during the wait after the break" {
+  tab = open_game("/?sea=ningaloo&order=FO")
+  for label in ["Release", "Fast"] { tab.click(label) }
+  watch_to_the_break(tab, within: 10s)
+  expect tab.is_disabled("Release")
+  for label in ["Replay", "Release"] { tab.click(label) }
+  expect slider_label(tab) == "Beat 0 of 0"
 }
 
 test "on a phone, the main button keeps its place at the break" {

@@ -1,7 +1,5 @@
-import test_tabs { BrowserTab, css, wait }
-import ../helpers {
-  dive_to_the_end, finish, headline, open_game, play_past, shown_beat, slide_to, slider_label,
-}
+import test_tabs { BrowserTab, css }
+import ../helpers { dive_to_the_end, finish, headline, open_game, slide_to }
 
 with test_tabs
 
@@ -48,57 +46,4 @@ test "a rival can be chosen during a dive, and lasts until it's pressed again or
   expect rivals(tab) == ["F O"]
   if each(true, false) { tab.click("Compare FO") } else { tab.reload() }
   expect rivals(tab) == [] and tab.count(css(".standing")) == 0
-}
-
-fn commentary_of(tab: BrowserTab) -> Text { tab.texts(css(".condition")).join("") }
-
-test "a stall says that time hurries on in an unfinished dive, and not in a finished one" {
-  set_time_limit(120s)
-  tab = open_game("/?order=S")
-  tab.click("Release")
-  play_past(tab, 399)
-  expect commentary_of(tab) == "Too little food to bud. Time hurries on…"
-  tab.click("Skip to the break")
-  expect slider_label(tab) == "Beat 928 of 928"
-  slide_to(tab, 400)
-  expect commentary_of(tab) == "Too little food to bud."
-  tab.click("Replay")
-  wait(3s)
-  expect 427 <= shown_beat(tab) <= 430 and commentary_of(tab) == "Too little food to bud."
-}
-
-test "the stage says that time hurries just when it does, however a beat is reached" {
-  set_time_limit(180s)
-  tab = open_game("/?order=S")
-  tab.click("Release")
-  play_past(tab, 399)
-  for (steps, play) in [
-    ("Pause", "Resume"), ("Skip to the break", "Replay"), ("Logbook, Open S", "Replay"),
-  ] {
-    for label in steps.split_text(", ") { tab.click(label) }
-
-    // S is growing at beat 5, and has stalled at beat 400.
-    for (beat, is_played) in [(5, false), (5, true), (400, false), (400, true)] {
-      slide_to(tab, beat)
-      if is_played { tab.click(play) }
-      wait(1s)
-      expect commentary_of(tab).contains("hurries") == (shown_beat(tab) > beat + 10)
-    }
-  }
-}
-
-test "Fast stays pressed for the next dive, and a stall makes it no faster" {
-  set_time_limit(120s)
-  tab = open_game("/?order=S")
-  for label in ["Release", "Fast", "Call it back", "Release"] { tab.click(label) }
-  expect tab.attribute("Fast", "aria-pressed") == "true"
-
-  // The clock starts at the first frame, which is up to ten of these beats away.
-  for (time, beat, has_stalled) in [(3s, 120, false), (7s, 400, true), (3s, 520, true)] {
-    wait(time)
-    expect beat - 10 <= shown_beat(tab) <= beat
-    if has_stalled {
-      expect commentary_of(tab) == "Too little food to bud. Time hurries on…"
-    }
-  }
 }

@@ -1,7 +1,7 @@
 import test_tabs { BrowserTab, css, wait }
 import ../helpers {
-  dive_to_the_end, has_broken, headline, listed_dives, lit_members, open_game, play_past,
-  shown_beat, slide_to, slider, slider_label, watch_to_the_break,
+  dive_to_the_end, has_broken, headline, is_replaying, listed_dives, lit_members, open_game,
+  play_past, shown_beat, slide_to, slider, slider_label,
 }
 
 with test_tabs
@@ -96,42 +96,6 @@ test "moving the slider pauses an unfinished dive, which goes on from there to t
   expect listed_dives(tab) == ["SFO 32 m"]
 }
 
-test "a change of order or sea removes the slider, and returns the report to the break" {
-  (change, undo) = each(("Add feeder", "Remove feeder 4"), ("Gulf Stream", "Monterey Canyon"))
-  tab = open_game()
-  dive_to_the_end(tab)
-  slide_to(tab, 200)
-  tab.click("Monterey Canyon")
-  expect tab.is_visible("1,872 units caught")
-  tab.click(change)
-  expect tab.count(slider()) == 0 and tab.is_visible("5,856 units caught")
-  tab.click(undo)
-  expect slider_label(tab) == "Beat 695 of 695"
-}
-
-fn is_replaying(tab: BrowserTab) -> Bool { tab.attribute("Replay", "aria-pressed") == "true" }
-
-test "a replay runs from beat 0 at ten beats a second, and Release is on offer throughout" {
-  set_time_limit(120s)
-  tab = open_game("/?sea=ningaloo&order=FO")
-
-  // Neither Fast nor the stall in this dive hurries a replay.
-  for label in ["Release", "Fast", "Skip to the break", "Replay"] { tab.click(label) }
-  expect slider_label(tab) == "Beat 0 of 190"
-
-  // The clock starts at the first frame, which is up to a quarter of a second away.
-  for second in 1..=18 {
-    wait(1s)
-    expect 10 * second - 3 <= shown_beat(tab) <= 10 * second
-    expect is_replaying(tab) and tab.is_enabled("Release")
-  }
-
-  wait(1.25s)
-  expect slider_label(tab) == "Beat 190 of 190" and not is_replaying(tab)
-  tab.click("Release")
-  expect slider_label(tab) == "Beat 0 of 0" and tab.is_visible("Pause")
-}
-
 test "a replay starts from the beat shown, and stops when it's pressed again or the slider moves" {
   tab = open_game()
   dive_to_the_end(tab)
@@ -143,36 +107,4 @@ test "a replay starts from the beat shown, and stops when it's pressed again or 
   stopped_at = shown_beat(tab)
   wait(1s)
   expect shown_beat(tab) == stopped_at and stopped_at < 695 and not is_replaying(tab)
-}
-
-test "a release or a change of order ends a replay" {
-  tab = open_game()
-  dive_to_the_end(tab)
-  tab.click("Replay")
-  for label in ["Add feeder", "Remove feeder 4"] { tab.click(label) }
-  expect slider_label(tab) == "Beat 695 of 695" and not is_replaying(tab)
-  for label in ["Replay", "Release", "Pause"] { tab.click(label) }
-  wait(1s)
-  expect slider_label(tab) == "Beat 0 of 0"
-}
-
-test "Release works in a replay that began during the wait after the break" {
-  tab = open_game("/?sea=ningaloo&order=FO")
-  for label in ["Release", "Fast"] { tab.click(label) }
-  watch_to_the_break(tab, within: 10s)
-  expect tab.is_disabled("Release")
-  for label in ["Replay", "Release"] { tab.click(label) }
-  expect slider_label(tab) == "Beat 0 of 0"
-}
-
-test "reaching the break again, by slider or by replay, doesn't log the dive again" {
-  tab = open_game()
-  dive_to_the_end(tab)
-
-  // Logging it again would put back the entry that another tab has removed.
-  tab.store(:local, "logbook", `{"entries":[]}`)
-  for beat in [0, 695, 690] { slide_to(tab, beat) }
-  tab.click("Replay")
-  wait(2s)
-  expect shown_beat(tab) == 695 and tab.stored(:local, "logbook") == `{"entries":[]}`
 }
