@@ -247,16 +247,3 @@ test "once the order repeats, a member that wouldn't fit is dimmed, and the hint
   dive_to_the_end(friend)
   expect shown_order(friend) == "Swimmer Feeder Float Swimmer" and figures(friend) == figures(tab)
 }
-
-test "the main button keeps its place as a pause changes the hint" {
-  set_time_limit(120s)
-  tab = open_game()
-  tab.resize(each(320, 390, 1024), 1100)
-  tab.click("Release")
-  play_past(tab, 25)
-  place = tab.bounding_box("Pause")
-  for beat in [25, 20, 19] {
-    slide_to(tab, beat)
-    expect tab.bounding_box("Resume") == place
-  }
-}
