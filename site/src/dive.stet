@@ -123,37 +123,6 @@ pub spec fn Dive.after_beats(self, beats: Int) -> Dive {
   if beats <= 0 { self } else { @after_beats(beats - 1).stepped() }
 }
 
-pub fn Dive.finish(edit self) {
-  claim terminates
-
-  // Skipping to the break gives just the dive that watching it would.
-  claim identical(self, (old self).after_beats(@beat - old @beat))
-  claim @is_over() and @sea == old @sea and @colony.order == old @colony.order
-
-  // How far the water had drifted when prey could last have come in.
-  spec var mark = @water.drifted / 100
-  while not @is_over() {
-    // The water that has come in since the mark is empty. proofs/ending.stet has the argument.
-    invariant beat.is_clear_since(self, mark)
-    decreases (
-      beat.beats_of_swarm_left(self),
-      beat.drift_until_clear(self, mark),
-      max(beat.food_uneaten(self), 0),
-      beat.wait_left(self),
-    )
-
-    spec before = self
-    @step()
-    proof beat.nears_the_end(
-      Beat(before, self),
-      before.sags(),
-      @beat - before.last_bud_beat >= beats_per_bud,
-      mark,
-    )
-    spec mark = if beat.beats_of_swarm_left(before) > 0 { @water.drifted / 100 } else { mark }
-  }
-}
-
 fn Dive.drift(edit self) {
   claim identical(@colony, old @colony) and @sea == old @sea
   claim @water.drifted == old @water.drifted + old @speed()

@@ -1,10 +1,10 @@
-import ./helpers { finished_dive, order_of, played_to }
+import ./helpers { finished_dive, order_of, played_to_the_break }
 import ./ledger { Ledger }
 import ./order { founders }
 
 test "every dive ends, and its food is just the prey that it caught" (sea: Sea, order: Order) {
   set_time_limit(120s)
-  dive = played_to(sea, order, 2000)
+  dive = played_to_the_break(sea, order)
   expect dive.is_over()
   ledger = Ledger(dive.colony)
   expect ledger.caught == sea.prey_units * Layer.all.sum(layer => dive.haul(layer).caught)
@@ -69,18 +69,4 @@ test "each animal that the colony meets is caught, gone or still below it, and o
 test "any dive counts each animal once, in its own layer" (sea: Sea, order: Order) {
   set_time_limit(120s)
   expect_each_animal_counted_once(sea, order)
-}
-
-test "skipping to the break gives the same dive as watching it" (
-  sea: Sea,
-  order: Order,
-  beats: u8,
-) {
-  set_time_limit(120s)
-  var watched = played_to(sea, order, beats)
-  var skipped = copy watched
-  skipped.finish()
-  while not watched.is_over() { watched.step() }
-  expect skipped.beat == watched.beat and skipped.colony == watched.colony
-  expect skipped.hauls == watched.hauls and skipped.water.meters == watched.water.meters
 }

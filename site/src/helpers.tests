@@ -17,11 +17,10 @@ pub fn played_to(sea: Sea, order: Order, beat: Int) -> Dive {
   dive
 }
 
-pub fn finished_dive(sea: Sea, letters: Str) -> Dive {
-  var dive = Dive(sea, order_of(letters))
-  dive.finish()
-  dive
-}
+// No dive lasts this long, as the survey shows.
+pub fn played_to_the_break(sea: Sea, order: Order) -> Dive { played_to(sea, order, 2000) }
+
+pub fn finished_dive(sea: Sea, letters: Str) -> Dive { played_to_the_break(sea, order_of(letters)) }
 
 pub fn finished_recording(sea: Sea, letters: Str) -> Recording {
   Recording.finished(sea, order_of(letters))

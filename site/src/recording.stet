@@ -90,13 +90,15 @@ pub fn Recording.step(edit self) {
   @shown_beat += 1
 }
 
+// Skips to the break. By the claims on Recording, that gives just the dive that watching it would.
 pub fn Recording.finish(edit self) {
   claim terminates
   claim @shown().is_over() and @keeps(old self)
 
-  // It ends for the reason that `Dive.finish` does.
+  // How far the water had drifted when prey could last have come in.
   spec var mark = @furthest().water.drifted / 100
   while not @furthest().is_over() {
+    // The water that has come in since the mark is empty. proofs/ending.stet has the argument.
     invariant @keeps(old self) and beat.is_clear_since(@furthest(), mark)
     decreases (
       beat.beats_of_swarm_left(@furthest()),

@@ -1,4 +1,4 @@
-import ./helpers { finished_recording, order_of, played_to }
+import ./helpers { finished_dive, finished_recording, order_of, played_to, played_to_the_break }
 import ./ledger { Ledger }
 import ./order { spell }
 import ./sea { Layer }
@@ -19,7 +19,7 @@ test "however a beat is reached, it's the one that plain play gives, and so is t
   moves: Moves,
 ) {
   set_time_limit(120s)
-  ending = played_to(sea, order, 2000)
+  ending = played_to_the_break(sea, order)
   var recording = Recording(sea, order), shown = 0, furthest = 0
   for move in moves {
     match move {
@@ -49,6 +49,20 @@ test "however a beat is reached, it's the one that plain play gives, and so is t
 
   recording.finish()
   expect_same(recording.shown(), ending)
+}
+
+test "skipping to the break gives the same dive as watching it" (
+  sea: Sea,
+  order: Order,
+  beats: u8,
+) {
+  set_time_limit(120s)
+  var skipped = Recording(sea, order)
+  for _ in 0..beats { skipped.step() }
+  skipped.finish()
+  watched = played_to_the_break(sea, order)
+  expect_same(skipped.shown(), watched)
+  expect Layer.all.all(layer => skipped.shown().haul(layer) == watched.haul(layer))
 }
 
 test "at every beat, each unit caught is stored, spent or lost, and none is lost before the break" {
@@ -121,5 +135,5 @@ test "adding changes no beat up to the one shown, and the dive ends as the longe
   }
 
   recording.finish()
-  expect_same(recording.shown(), played_to(sea, order_of(letters), 2000))
+  expect_same(recording.shown(), finished_dive(sea, letters))
 }

@@ -29,10 +29,12 @@ test "each order is listed once" {
   expect orders_up_to(2).map(order => spell(order)).join(" ") == "S F O SS SF SO FS FF FO OS OF OO"
 }
 
-// Does what "Skip to the break" and the report do, so a panic in either ends the survey.
+// Plays each beat, and then works out the report's ledger and advice, so a panic in any of those
+// ends the survey. It leaves out what the page builds on the beats: Recording, Growth, moments_of
+// and all that's drawn.
 fn fate_of(sea: Sea, order: Order) -> Fate {
   var dive = Dive(sea, order)
-  dive.finish()
+  while not dive.is_over() { dive.step() }
   _ = Ledger(dive.colony)
   _ = advise(dive)
   Fate { order, meters: dive.colony.meters(), beat: dive.beat }

@@ -1,7 +1,7 @@
 import ../dive { Dive }
 import ../order { Order }
 import ../sea { Sea }
-import ../helpers { finished_dive }
+import ../helpers { finished_dive, played_to_the_break }
 
 // The canvas on a phone, on a laptop, at its lowest and on a large screen.
 const canvases = [(390.0, 448.0), (920.0, 456.0), (536.0, 352.0), (2200.0, 1150.0)]
@@ -37,7 +37,5 @@ test "a lost tail, or a whole lost colony, lies over its columns and between the
 
 test "so does any dive's lost piece" (sea: Sea, order: Order) {
   set_time_limit(120s)
-  var dive = Dive(sea, order)
-  dive.finish()
-  expect_lost_piece_in_its_place(dive)
+  expect_lost_piece_in_its_place(played_to_the_break(sea, order))
 }
