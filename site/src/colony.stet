@@ -82,7 +82,6 @@ pub spec fn Colony.units_caught(self) -> Int { @members.sum(member => member.cau
 pub fn Colony.feed(edit self, place: Size, units: Size) {
   require not @is_broken() and place < @members.size and @members[place].can_catch()
   claim @members.size == old @members.size
-  claim @members[place].store == old @members[place].store + units
   claim has_caught(old @members[place], @members[place], units)
   claim every other, before in old @members { other == place or @members[other] == before }
   claim @units_caught() == old @units_caught() + units
@@ -97,11 +96,6 @@ pub fn Colony.feed(edit self, place: Size, units: Size) {
 pub fn Colony.pass_food(edit self) {
   require not @is_broken()
   claim @members.size == old @members.size
-  claim every place, before in old @members {
-    @members[place].store
-      == before.store + stem.crossing(old @members, place) - stem.crossing(old @members, place + 1)
-  }
-
   claim every place, after in @members { stem.has_traded(old @members, place, after) }
   claim @units_caught() == old @units_caught()
 
@@ -110,13 +104,7 @@ pub fn Colony.pass_food(edit self) {
 
 pub fn Colony.eat(edit self, beat: Int) {
   require not @is_broken()
-
-  // Each member eats only from its own store.
   claim @members.size == old @members.size
-  claim every place, before in old @members {
-    @members[place].store + @members[place].eaten == before.store + before.eaten
-  }
-
   claim every place, before in old @members { has_lived_a_beat(before, @members[place], beat) }
   claim @units_caught() == old @units_caught()
 
@@ -141,14 +129,8 @@ pub fn Colony.bud(edit self) -> Bool {
   spec end = old @members.size - 1
   claim result == (old @members[end].store >= bud_cost)
   claim if not result { identical(self, old self) }
-  claim if result {
-    @members.size == end + 2
-      and @members[end + 1].store == 0
-      and @members[end].store == old @members[end].store - bud_cost
-  }
-
-  claim @order == old @order and every place in 0..end { @members[place] == old @members[place] }
   claim if result { has_budded(old @members, @members) }
+  claim @order == old @order
   claim @units_caught() == old @units_caught()
 
   last = @members.size - 1

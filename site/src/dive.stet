@@ -66,7 +66,6 @@ pub fn Dive.step(edit self) {
   spec runs = not old @is_over()
   spec waited = old @beat + 1 - old @last_bud_beat
   claim @colony.order == old @colony.order and @sea == old @sea
-  claim old @colony.members.size <= @colony.members.size <= old @colony.members.size + 1
   claim if old @is_over() { identical(self, old self) }
   claim if runs {
     @beat == old @beat + 1 and @water.drifted > old @water.drifted

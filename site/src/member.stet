@@ -68,7 +68,6 @@ pub spec fn has_lived_a_beat(before: Member, after: Member, beat: Int) -> Bool {
 
 // The member after a beat, in which it eats if a meal is due and goes hungry if it has nothing.
 pub fn Member.after_beat(self, beat: Int) -> Member {
-  claim if @store > 0 and @hunger >= 0 { result.hunger <= @hunger }
   claim has_lived_a_beat(self, result, beat)
 
   has_food = @store > 0

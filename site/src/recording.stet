@@ -1,7 +1,7 @@
 // Every beat of a dive that has been played, and which of them is being shown.
 import ./beat { Beat }
 import ./dive { Dive, beats_per_bud }
-import ./order { Kind, Order, founders, kind_at, longest_order }
+import ./order { Kind, Order, founders, longest_order }
 import ./sea { Sea }
 
 pub type Recording {

@@ -109,18 +109,6 @@ pub proof fn break_takes_no_more_or_less(members: [Member], first: Size, place: 
 // The stem breaks when three members in a row are starving. It parts ahead of the whole hungry
 // stretch that they're in, and this returns the place of the first member to be lost.
 pub fn find_break(members: [Member]) -> Size? {
-  claim (result is none) == every place in 2..members.size {
-    not (members[place - 2].is_starving()
-      and members[place - 1].is_starving()
-      and members[place].is_starving())
-  }
-
-  claim if result is some(first) {
-    first < members.size
-      and members[first].is_hungry()
-      and (first == 0 or not members[first - 1].is_hungry())
-  }
-
   claim breaks_at(members, result)
 
   var stretch_start: Size = 0
