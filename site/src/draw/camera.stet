@@ -1,15 +1,11 @@
 // Turns meters from the colony's head into pixels.
+import ./layout { captions_height, gauges_depth }
 
 // The share of the canvas's width that's left clear ahead of the head.
 const margin = 0.05
 
 // A lens enlarges the meter that's under it to about this many pixels.
 const lens_pixels = 44.0
-
-// In pixels, how far down the gauges can reach, and the height of the line of captions that's just
-// above the diagram.
-const gauges_depth = 84.0
-const captions_height = 20.0
 
 pub data Camera {
   width: F64,
@@ -49,9 +45,13 @@ pub fn Camera.member_size(self, meters: F64) -> F64 {
 }
 
 // The middle of a layer of prey, where the upper one is 0 and the deep one is 2.
-pub fn Camera.layer_y(self, layer: F64) -> F64 { @height * (0.59 + 0.13 * layer) }
+pub fn Camera.layer_y(self, layer: F64) -> F64 {
+  @height * (layout.upper_layer_level + layout.layer_step * layer)
+}
 
-pub fn Camera.diagram_top(self) -> F64 { gauges_depth + (@height - gauges_depth) * 0.36 }
+pub fn Camera.diagram_top(self) -> F64 {
+  gauges_depth + (@height - gauges_depth) * layout.lane_and_captions_share
+}
 
 // In the final picture, the colony keeps to a lane between the gauges and the captions, which has
 // no text.

@@ -3,6 +3,7 @@ import browser
 import ../member { Member, appetite, patience, reel_beats }
 import ../stem
 import ./camera { Camera }
+import ./layout
 import ./paint {
   Color, Pen, Point, color_of, dot, food_gold, fraction, glow, hunger_red, mist, mix,
 }
@@ -60,7 +61,8 @@ fn figure_of(camera: Camera, scene: Scene, member: Member, place: Size) -> Figur
   x = camera.x(meters)
   droop = (1.0 - (-pose.sag / 2.5).exp()) * size * mix(1.3, 0.7, lift)
   swell = (x / camera.width * 8.0 - scene.seconds * 0.7).sin()
-  y = mix(camera.height * (0.32 + swell * 0.018), camera.lane_y(0.34 + swell * 0.03), lift)
+  open_sea_y = camera.height * (layout.stem_level + swell * 0.018)
+  y = mix(open_sea_y, camera.lane_y(0.34 + swell * 0.03), lift)
   Figure {
     member,
     at: Point { x, y: y + droop },

@@ -4,6 +4,7 @@ import ../colony { Colony }
 import ../landmarks { companion }
 import ../member { Member }
 import ./camera { Camera }
+import ./layout
 import ./paint {
   Color, Label, Pen, Point, bud_green, color_of, food_gold, hunger_red, label_width, mist,
 }
@@ -17,8 +18,6 @@ fn Band.pixels(self, units: Int) -> F64 { @height * F64(units) / F64(max(@most, 
 data Heading { subject: Text, most: Int, keys: List<(Text, Color)> }
 
 fn Heading.title(self) -> Text { "{@subject} (up to {@most.with_commas()} units)" }
-
-const line_height = 15.0
 
 // Where the diagram's parts go.
 pub type Diagram { pub readonly labels: List<Label>, bands: List<Band> = [] }
@@ -65,13 +64,16 @@ fn headings(members: [Member]) -> List<Heading> {
 
 // Places the headings, and shares the height that they leave among the bands.
 fn Diagram.add_bands(edit self, pen: Pen, camera: Camera, all: [Heading]) {
-  layouts = all.map(heading => heading_labels(pen, camera, heading))
-  depths = layouts.map(labels => 26.0 + (labels.last()?.at.y else 0.0))
-  height = (camera.height - camera.diagram_top() - 34.0 - depths.sum()) / F64(all.size)
+  placed = all.map(heading => heading_labels(pen, camera, heading))
+  padding = layout.heading_room_above + layout.heading_room_below
+  depths = placed.map(labels => padding + (labels.last()?.at.y else 0.0))
+  room = camera.height - camera.diagram_top() - layout.ruler_height - depths.sum()
+  height = room / F64(all.size)
   var top = camera.diagram_top()
   for row, heading in all {
-    for label in layouts[row] {
-      @labels.push(Label { ..label, at: Point { ..label.at, y: top + 18.0 + label.at.y } })
+    baseline = top + layout.heading_room_above
+    for label in placed[row] {
+      @labels.push(Label { ..label, at: Point { ..label.at, y: baseline + label.at.y } })
     }
 
     top += depths[row] + height
@@ -83,15 +85,15 @@ fn Diagram.add_bands(edit self, pen: Pen, camera: Camera, all: [Heading]) {
 fn heading_labels(pen: Pen, camera: Camera, heading: Heading) -> List<Label> {
   title = Label { text: heading.title(), at: Point { x: camera.left(), y: 0.0 } }
   var labels: List<Label> = [title]
-  var next = Point { x: camera.left() + title.area(pen).width + 12.0, y: 0.0 }
+  var next = Point { x: camera.left() + title.area(pen).width + layout.room_after_title, y: 0.0 }
   for (text, color) in heading.keys {
     var entry = Label { text, at: next, swatch: color }
     width = entry.area(pen).width
-    if next.x + width > camera.width - 4.0 {
-      entry.at = Point { x: camera.left(), y: next.y + line_height }
+    if next.x + width > camera.width - layout.key_margin {
+      entry.at = Point { x: camera.left(), y: next.y + layout.heading_line_height }
     }
 
-    next = Point { ..entry.at, x: entry.at.x + width + 10.0 }
+    next = Point { ..entry.at, x: entry.at.x + width + layout.room_after_key }
     labels.push(entry)
   }
 
@@ -155,13 +157,18 @@ pub fn draw_lost_stretch(pen: Pen, camera: Camera, colony: Colony) {
 fn captions(pen: Pen, camera: Camera, colony: Colony) -> List<Label> {
   first_lost = colony.break_at else return []
   middle = (camera.x(F64(first_lost)) + camera.x(F64(colony.meters()))) / 2.0
-  at = Point { x: min(middle, camera.width - 32.0), y: camera.diagram_top() - 5.0 }
+  at = Point {
+    x: min(middle, camera.width - layout.broke_off_edge_room),
+    y: camera.diagram_top() - layout.captions_lift,
+  }
+
   broke_off = Label { text: "Broke off", at, color: hunger_red, align: :center }
   landmark = companion(colony.meters())
   text = "{landmark.label}, {landmark.meters} m"
-  if camera.left() + label_width(pen, text) + 36.0 < at.x {
+  if camera.left() + label_width(pen, text) + layout.broke_off_name_room < at.x {
     [broke_off, Label { text, at: Point { ..at, x: camera.left() } }]
   } else {
-    [broke_off, Label { text, at: Point { ..at, x: camera.width - 6.0 }, align: :right }]
+    right = camera.width - layout.name_margin
+    [broke_off, Label { text, at: Point { ..at, x: right }, align: :right }]
   }
 }

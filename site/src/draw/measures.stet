@@ -2,10 +2,8 @@
 import browser
 import ../landmarks { Landmark }
 import ./camera { Camera }
+import ./layout
 import ./paint { Label, Pen, Point, label, mist, mix }
-
-// In pixels, how far down the gauges' text reaches when none of it wraps.
-const gauges_text_depth = 72.0
 
 // A landmark is drawn to scale behind the colony, with its front level with the head. In the final
 // picture it's brighter.
@@ -17,7 +15,11 @@ pub fn draw_landmark(pen: Pen, camera: Camera, landmark: Landmark, opacity: F64,
   pen.save()
   pen.translate(
     camera.x(0.0),
-    mix(camera.height * 0.4, final_y(camera, landmark, scale), aftermath),
+    mix(
+      camera.height * layout.open_sea_landmark_level,
+      final_y(camera, landmark, scale),
+      aftermath,
+    ),
   )
   pen.scale(scale, scale)
   pen.line_width = 1.0 / scale
@@ -32,8 +34,9 @@ pub fn draw_landmark(pen: Pen, camera: Camera, landmark: Landmark, opacity: F64,
 // It rises off the captions as far as the gauges let it, and sinks if its masts would be cut off.
 fn final_y(camera: Camera, landmark: Landmark, scale: F64) -> F64 {
   (above, below) = (rise(landmark) * scale, draft(landmark) * scale)
-  between_text = max(camera.lane_y(1.0) - below, gauges_text_depth + above)
-  (above + 4.0).clamp(min(between_text, camera.height * 0.33), camera.height * 0.7)
+  between_text = max(camera.lane_y(1.0) - below, layout.gauges_text_depth + above)
+  resting = min(between_text, camera.height * layout.landmark_resting_level)
+  (above + layout.mast_margin).clamp(resting, camera.height * layout.landmark_lowest_level)
 }
 
 // How many meters there are between the ruler's numbers.
@@ -53,7 +56,7 @@ pub fn ruler_labels(camera: Camera) -> List<Label> {
     if camera.x(F64(meters + spacing)) - x > 40.0 and x < camera.width - 20.0 {
       labels.push(Label {
         text: "{meters} m",
-        at: Point { x, y: camera.height - 14.0 },
+        at: Point { x, y: camera.height - layout.ruler_numbers_lift },
         align: :center,
       })
     }

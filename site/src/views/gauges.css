@@ -1,3 +1,5 @@
+/* The final picture keeps clear of these. If the top inset or a font size changes, so do
+   gauges_text_depth and gauges_depth, in draw/layout.stet. */
 .gauges {
   position: absolute;
   inset: 0.8rem 1.25rem auto;

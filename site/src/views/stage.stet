@@ -4,6 +4,7 @@ import ../clock
 import ../dive { Dive }
 import ../draw/camera { Camera }
 import ../draw/chain { draw_chain }
+import ../draw/layout
 import ../draw/ocean
 import ../draw/paint { Pen }
 import ../draw/scene { Scene }
@@ -42,9 +43,13 @@ var gaze = Gaze.away
 
 live is_under_way = game.is_diving or game.is_replaying
 
+fn is_near_stem(depth: F64) -> Bool {
+  layout.near_stem_top_level < depth < layout.near_stem_bottom_level
+}
+
 // During a dive the lens only comes up near the stem, so a resting pointer doesn't bend the view.
 live gaze_meters: F64? = match @gaze {
-  :pointer(x, depth) if not @is_under_way or 0.2 < depth < 0.52 => @latest_camera?.meters_at(x)
+  :pointer(x, depth) if not @is_under_way or is_near_stem(depth) => @latest_camera?.meters_at(x)
   :member(place) => F64(place) + 0.5
   else => none
 }
