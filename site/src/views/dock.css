@@ -7,6 +7,21 @@
   outline: none;
 }
 
+.beads, .bead { --bead-height: 4.4rem }
+
+/* A bead has one size for each range of widths. From 36rem up, a full row may squeeze it. */
+@media (width < 36rem) {
+  .bead { --portrait-size: 2.4rem; width: 4.2rem; font-size: 0.7rem; align-content: end }
+}
+
+@media (36rem <= width < 78rem) {
+  .bead { --portrait-size: 2.4rem; width: 3.5rem; font-size: 0.7rem; align-content: end }
+}
+
+@media (width >= 78rem) {
+  .bead { --portrait-size: 3rem; width: 4.9rem; font-size: 0.75rem; align-content: center }
+}
+
 header, footer, .beads, .add-buttons, .helm, .dive-buttons {
   display: flex;
   flex-wrap: wrap;
@@ -25,7 +40,7 @@ p { color: var(--muted-foreground) }
 .hints p { grid-area: 1 / 1 }
 
 .beads {
-  min-height: 4.4rem;
+  min-height: var(--bead-height);
   margin: 0;
   padding: 0;
   list-style: none;
@@ -34,15 +49,13 @@ p { color: var(--muted-foreground) }
 .bead {
   position: relative;
   display: grid;
-  place-content: center;
+  justify-content: center;
   justify-items: center;
-  width: 4.9rem;
-  height: 4.4rem;
+  height: var(--bead-height);
   border: 1px solid color-mix(in srgb, var(--kind) 40%, transparent);
   border-radius: 0.7rem;
   background: color-mix(in srgb, var(--kind) 7%, var(--background));
   color: var(--kind);
-  font-size: 0.75rem;
   transition: opacity 0.2s, box-shadow 0.2s;
 }
 
@@ -99,15 +112,6 @@ p { color: var(--muted-foreground) }
   color: var(--background);
 }
 
-@media (width < 78rem) {
-  .bead {
-    --portrait-size: 2.4rem;
-    align-content: end;
-    width: 3.5rem;
-    font-size: 0.7rem;
-  }
-}
-
 /* A second row would move the buttons, so the members squeeze into one. */
 @media (width >= 36rem) {
   .beads {
@@ -131,7 +135,6 @@ p { color: var(--muted-foreground) }
 /* A phone needs more rows, so there they grow below the main button and those that add. */
 @media (width < 36rem) {
   .dock { padding-inline: 0.75rem }
-  .bead { width: 4.2rem }
 
   footer button {
     flex: auto;
