@@ -1,7 +1,22 @@
 import test_tabs { becomes_true, css, wait }
-import ./helpers { finished_dive, has_broken, headline, open_game }
+import ./helpers {
+  dive_to_the_end, finish, finished_dive, has_broken, headline, open_game, shown_order,
+  slider_label,
+}
 
 with test_tabs
+
+test "the first dive goes as README.md shows it" {
+  tab = open_game()
+  expect headline(tab) == "Monterey Canyon" and shown_order(tab) == "Swimmer Feeder Float"
+  dive_to_the_end(tab)
+  expect slider_label(tab) == "Beat 695 of 695" and tab.is_visible("32 m, longer than a blue whale")
+  expect tab.has_text(css(".advice"), "Put a feeder two places from the nearest float.")
+  finish(tab, "SFFO")
+  expect tab.is_visible("49 m, longer than Cousteau’s ship Calypso")
+  for label in ["Logbook", "Compare SFO"] { tab.click(label) }
+  expect tab.is_visible("17 m ahead of SFO")
+}
 
 test "a colony grows, stalls, starves and breaks, and then another can be released" {
   set_time_limit(120s)
