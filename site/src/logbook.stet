@@ -42,9 +42,9 @@ pub fn Logbook.adding_or_replacing(self, added: Logbook) -> Logbook {
   // So logging one dive leaves just one entry for it.
   claim every entry in added.entries { result.times_listed(entry) == added.times_listed(entry) }
 
-  // `added` has only a few dives, so searching it is quicker than a set.
-  kept = @entries.filter(entry => not added.entries.any(it => it.dive() == entry.dive()))
-  Logbook { entries: kept + added.entries }
+  // `added` has only a few dives, so a list is quicker to search than a set.
+  replaced = added.entries.map(it => it.dive())
+  Logbook { entries: @entries.filter(it => not replaced.has(it.dive())) + added.entries }
 }
 
 // Joins two logbooks. Where both have a dive, this one wins, and its entries stay first.

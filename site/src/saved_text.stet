@@ -3,25 +3,20 @@ import json { RawJson }
 import ./logbook { Entry, Logbook }
 import ./order { founders }
 
-type Finding =
-  | sound(Logbook)
-  // The list is whole, but it can't all be read, or there are dives outside it.
-  | flawed(listed: List<RawJson>, strays: List<Entry>)
+// What saved text holds, before the entries in its list are read.
+type Contents =
+  | nothing
+  // The strays are dives that lie outside the list.
+  | list(listed: List<RawJson>, strays: List<Entry>)
   // The text isn't a JSON object, or has no list named "entries".
   | no_list
 
-// This alone decides what counts as damage.
-fn examine(text: Str) -> Finding {
-  claim match result {
-    :sound(logbook) => logbook.entries.all(is_possible)
-    :flawed(_, strays) => strays.all(is_possible)
-    :no_list => true
-  }
+fn contents_of(text: Str) -> Contents {
+  claim if result is :list(_, strays) { strays.all(is_possible) }
 
-  // Blank text and `{}` have no dives to lose.
-  if text.is_blank() { return :sound(Logbook {}) }
+  if text.is_blank() { return :nothing }
   fields = json.try_decode<Map<Text, RawJson>>(text) else return :no_list
-  if fields.is_empty() { return :sound(Logbook {}) }
+  if fields.is_empty() { return :nothing }
 
   // Decoding a Logbook would take a missing list for an empty one, and skip any other name.
   list = fields.get("entries") else return :no_list
@@ -31,35 +26,38 @@ fn examine(text: Str) -> Finding {
     if name != "entries" { strays.append(entries_anywhere_in(value.text())) }
   }
 
-  if strays.is_empty()
-      and json.try_decode<Logbook>(text) is some(logbook)
-      and logbook.entries.all(is_possible) {
-    return :sound(logbook)
-  }
-
-  :flawed(listed, strays)
+  :list(listed, strays)
 }
 
-// The saved logbook, or none if its text is damaged.
+// The saved logbook, or none if its text is damaged. This alone decides what counts as damage: no
+// list, a stray dive, or an entry that can't be read or is impossible.
 pub fn read_sound(text: Str) -> Logbook? {
   claim if result is some(logbook) {
     every entry in logbook.entries { entry.meters >= founders.size }
   }
 
-  if examine(text) is :sound(logbook) { logbook } else { none }
+  match contents_of(text) {
+    :nothing => Logbook {}
+    :no_list => none
+    :list(_, strays) => {
+      if not strays.is_empty() { return none }
+      logbook = try json.try_decode<Logbook>(text)
+      if logbook.entries.all(is_possible) { logbook } else { none }
+    }
+  }
 }
 
 // The dives that can be read in saved text, whether or not it's damaged.
 pub fn salvage(text: Str) -> Logbook {
   claim every entry in result.entries { entry.meters >= founders.size }
 
-  match examine(text) {
-    :sound(logbook) => logbook
-    :flawed(listed, strays) => {
+  match contents_of(text) {
+    :nothing => Logbook {}
+    :no_list => Logbook { entries: entries_anywhere_in(text) }
+    :list(listed, strays) => {
       readable = Logbook { entries: listed.filter_map(it => read_entry(it.text())) }
       readable.adding_if_absent(Logbook { entries: strays })
     }
-    :no_list => Logbook { entries: entries_anywhere_in(text) }
   }
 }
 
